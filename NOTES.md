@@ -1,0 +1,17 @@
+# Notes
+
+## Open questions
+- **What should become of a record that arrives after its session was closed?** SPEC.md doesn't say. Refusing it would lose usage whenever a gateway is cut off for longer than the wait, so it's accepted, and the session is reported again as a new revision.
+- **Which of two overlapping claims is right?** The collector can't know. It counts the one that came first, and reports the other beside it.
+- **How is a restart recognized?** Each record carries a boot number, which a gateway has to change whenever it starts. A gateway that restarts and keeps its boot number can't be told from one that didn't restart.
+- **How long should records be kept?** SPEC.md gives no period, and a forgotten record would be counted again if it were resent. So nothing is ever removed.
+- **Who may connect?** SPEC.md has no accounts, so anyone who can reach a port may use it.
+
+## Rules that must always hold
+1. A session's bytes are the sum of its distinct accepted parts. Nothing is counted twice, however often it's sent or however many gateways claim it.
+2. A session is called complete only if it has a beginning, an end and no gaps, including at handovers.
+3. A session number that's reused after a gateway's restart never joins the older session.
+4. Every missing portion and every overlapping claim is named in the session's report.
+5. A record that was acknowledged is never lost, even in a crash, and it reaches a report even if its session never ends.
+6. A session that's still missing something isn't closed until it has been silent for the whole wait.
+7. A report never changes once it's published, and a reader that goes on from the last one it saw misses none.
