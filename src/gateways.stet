@@ -1,0 +1,56 @@
+// Handles a gateway's connection. Each record gets one byte in reply, once it's safely on disk.
+import net
+import server/listener
+import server/rules
+import ./record { Record }
+import ./state { database }
+import ./wire { frame_size, Reply }
+
+// Records that have arrived together are saved together, so that they share one wait for the disk.
+const max_batch_size = 1_000
+
+pub const options: listener.Options = listener.Options {
+  idle_timeout: 1h,
+  request_read_timeout: 30s,
+  shutdown_timeout: 4s,
+  memory_per_connection: 256 << 10,
+}
+
+pub fn handle_connection(edit connection: listener.Connection) {
+  loop {
+    connection.mark_idle()  // A shutdown doesn't wait for a connection that is between records.
+    records = read_batch(edit connection)
+
+    // Without the marker there's no telling where the next record begins.
+    if records.is_empty() { return connection.send([Reply.not_a_record.code]) }
+
+    replies = save(records) catch e {
+      Log.line("can't save records: {e}")
+      return connection.send([Reply.try_later.code])
+    }
+
+    connection.send(replies.map(reply => reply.code))
+    connection.flush()
+  }
+}
+
+// Waits for a frame, and reads it along with those that are already behind it, up to any that lacks
+// the marker. An invalid record is none.
+fn read_batch(edit connection: listener.Connection) -> List<Record?> {
+  var records = List<Record?>()
+  while connection.peek(wire.marker.size) == wire.marker {
+    records.push(wire.decode(connection.read_exact(frame_size)))
+    if records.size == max_batch_size or connection.buffered_size() < frame_size { break }
+  }
+
+  records
+}
+
+fn save(records: [Record?]) -> List<Reply> {
+  database.change(rules.no_caller(), (state, _) => {
+    records.map(decoded => if decoded is some(record) { state.receive(record) } else { :invalid })
+  })
+}
+
+// A gateway sends again whatever got no reply, so it needn't be told why a connection ended.
+pub fn send_goodbye(_socket: net.Conn, _reason: listener.EndReason) {}

@@ -1,0 +1,39 @@
+// A collector that joins gateways' partial usage records into whole sessions. README.md describes
+// its protocols.
+import cli
+import net
+import system
+import tasks
+import server/listener
+import server/saved_state
+import server/saved_state_disk
+import ./gateways
+import ./state { database }
+
+data Options is cli.Cli {
+  gateways: net.Address,  // where gateways send records
+  data: cli.File?,        // the folder that holds what's saved (data by default)
+}
+
+fn serve_gateways(address: net.Address) {
+  has_listened = listener.serve(
+    address.host,
+    address.port,
+    gateways.options,
+    port => Console.line("listening for gateways on {address.line_with_port(port)}"),
+    connection => gateways.handle_connection(edit connection),
+    gateways.send_goodbye,
+  )
+  if not has_listened { tasks.quit(1) }
+}
+
+// The exit code is 2 for a bad option, 3 if the data is in use, 4 if it's damaged, and 1 for any
+// other failure.
+fn main() {
+  system.private_file_modes()  // so that this machine's other users can't read what it saves
+  options = cli.read<Options>("stitcher")
+  folder: Path = options.data?.path() else "data"
+  with saved_state.Store = saved_state_disk.open_in(database, folder) {
+    database.upkeep().run(() => serve_gateways(options.gateways))
+  }
+}

@@ -1,0 +1,13 @@
+// Records for the tests to send. Each gateway is on its first boot, unless a test says otherwise.
+import ./record { ByteCount, Node, Part, Position, Reason, Record, SessionId }
+
+pub const session = SessionId { gateway: 1, boot: 1, number: 7 }
+
+// A part has ten times as many bytes down as up, so that a test notices if they're swapped.
+pub fn part(gateway: u32, up: ByteCount, reason: Reason, boot: u32 = 1) -> Part {
+  Part { from: Node { gateway, boot }, up, down: 10 * up, reason }
+}
+
+pub fn at(position: Position, part: Part, of: SessionId = session) -> Record {
+  Record { session: of, position, part }
+}
