@@ -27,6 +27,8 @@ pub type Reason =
   | released           // It ended normally.
   | dropped            // It ended abnormally, as when the signal is lost.
 
+pub fn Reason.ends_session(self) -> Bool { self is :released | :dropped }
+
 // What a record says about its position in a session.
 pub data Part { from: Node, up: ByteCount, down: ByteCount, reason: Reason }
 
