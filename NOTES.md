@@ -13,5 +13,5 @@
 3. A session number that's reused after a gateway's restart never joins the older session.
 4. Every missing portion and every overlapping claim is named in the session's report.
 5. A record that was acknowledged is never lost, even in a crash, and it reaches a report even if its session never ends.
-6. A session that's still missing something isn't closed until it has been silent for the whole wait.
+6. A session that's still missing records isn't closed until nothing new has come for the whole wait.
 7. A report never changes once it's published, and a reader that goes on from the last one it saw misses none.

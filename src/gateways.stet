@@ -47,8 +47,12 @@ fn read_batch(edit connection: listener.Connection) -> List<Record?> {
 }
 
 fn save(records: [Record?]) -> List<Reply> {
-  database.change(rules.no_caller(), (state, _) => {
-    records.map(decoded => if decoded is some(record) { state.receive(record) } else { :invalid })
+  database.change(rules.no_caller(), (state, tx) => {
+    records.map(decoded => if decoded is some(record) {
+      state.receive(record, tx.now)
+    } else {
+      :invalid
+    })
   })
 }
 

@@ -1,11 +1,48 @@
 // The stored data, and the rules that every change to it has to follow.
 import server/saved_state
 import server/store
+import ./progress { Progress }
 import ./record { Position, Record, SessionId }
 import ./slot { Slot }
+import ./stitch { Piece, Usage }
 import ./wire { Reply }
 
-pub type State { slots: store.Table<(SessionId, Position), Slot, store.OnDisk> = store.Table() }
+// A change holds up every gateway, so it stops closing sessions once it has read this many records.
+const records_per_sweep = 10_000
+const sessions_per_sweep = 2_000
+
+// A closed session. It replaces the session's earlier revisions, and `added_up` and `added_down`
+// are the bytes that those didn't have.
+pub data Report {
+  session: SessionId,
+  revision: Int,
+  closed_at: Moment,
+  added_up: Int,
+  added_down: Int,
+  usage: Usage,
+}
+
+// The open sessions, by when they were last heard from.
+data OpenSessions { ready: store.Index<Moment>, waiting: store.Index<Moment> }
+
+OpenSessions is store.Indexes<SessionId, Progress> {
+  fn add_keys(edit self, _id: SessionId, progress: Progress) {
+    match progress.status {
+      :ready => @ready.add(progress.heard_at)
+      :waiting => @waiting.add(progress.heard_at)
+      :closed => {}
+    }
+  }
+}
+
+pub type State {
+  slots: store.Table<(SessionId, Position), Slot, store.OnDisk> = store.Table(),
+  sessions: store.Table<SessionId, Progress, store.OnDisk, OpenSessions> = store.Table(),
+
+  // Reports are numbered from 1, in the order that they were published.
+  pub readonly reports: store.Table<Int, Report, store.OnDisk> = store.Table(),
+  pub readonly report_count: Int = 0,
+}
 
 pub State is store.Tables
 
@@ -19,23 +56,119 @@ pub State is saved_state.Stored {
       (_, earlier, later) => earlier is none or earlier?.accepted == later?.accepted,
     )
     tx.guard_rule("an accepted part is never changed or removed", parts_are_kept)
+
+    reports_are_appended = after.reports.all_changes(
+      before.reports,
+      (number, _, _) => before.report_count < number <= after.report_count,
+    )
+    tx.guard_rule("a report is never changed, or put before a published one", reports_are_appended)
   }
 }
 
-pub fn State.receive(edit self, record: Record) -> Reply {
-  key = (record.session, record.position)
-  var slot = @slots.get(key) else {
-    @slots.insert(key, Slot(record.part))
-    return :accepted
+// ## Receiving
+
+pub fn State.receive(edit self, record: Record, now: Moment) -> Reply {
+  spec place = (record.session, record.position)
+
+  // **Counted once.** A record is accepted only into an empty position, and then it's what counts
+  // there. One that's sent again is a duplicate, and no record displaces an accepted part.
+  claim if (old @slots).row(place) is some(held) {
+    result is not :accepted
+      and (result is :duplicate) == (held.accepted == record.part)
+      and @slots.row(place)?.accepted == held.accepted
+  } else if result is :accepted {
+    @slots.row(place)?.accepted == record.part
+  } else {
+    result is :over_quota and @slots.row(place) is none
   }
 
-  match slot.offer(record.part) {
-    :duplicate => :duplicate
-    :known_rival => :overlap
-    :too_many_rivals => :over_quota
-    :new_rival => {
-      @slots.put(key, slot)
-      :overlap
+  // A record for an empty position is refused only if its session is full.
+  claim if (old @slots).row(place) is none {
+    (result is :over_quota)
+      == ((old @sessions).row(record.session) is some(so_far) and so_far.is_full())
+  }
+
+  // **Restarts.** A record touches no session that was opened in another boot, or by another
+  // gateway.
+  claim every id: SessionId {
+    if id.boot != record.session.boot or id.gateway != record.session.gateway {
+      @sessions.row(id) == (old @sessions).row(id) and every position: Position {
+        @slots.row((id, position)) == (old @slots).row((id, position))
+      }
     }
   }
+
+  claim @slots.differs_only_at(old @slots, place)
+
+  key = (record.session, record.position)
+  var progress = @sessions.get(record.session) else Progress(now)
+  var slot = Slot(record.part), reply = Reply.accepted
+  if @slots.get(key) is some(held) {
+    slot = held
+    match slot.offer(record.part) {
+      :duplicate => return :duplicate
+      :known_rival => return :overlap
+      :too_many_rivals => return :over_quota
+      :new_rival => reply = :overlap
+    }
+  }
+
+  if progress.is_full() { return :over_quota }
+  if reply is :accepted {
+    progress.add_part(record.position, record.part.reason, now)
+  } else {
+    progress.add_rival(now)
+  }
+
+  @slots.put(key, slot)
+  @sessions.put(record.session, progress)
+  reply
+}
+
+// ## Closing
+
+// Closes some of the sessions that are ready, or that have been silent for `wait` if there is one.
+// Returns how many it closed, which is 0 only if none were due.
+pub fn State.close_due(edit self, now: Moment, wait: Duration?) -> Int {
+  var due = @sessions.all_by(it => it.ready).limit(sessions_per_sweep).keys()
+  if wait is some(silence) {
+    abandoned = @sessions.all_by(it => it.waiting).through(now - silence)
+    due = abandoned.limit(sessions_per_sweep).keys() + due
+  }
+
+  var records_read = 0
+  for done, id in due {
+    if records_read >= records_per_sweep { return done }
+    records_read += @close(id, now)
+  }
+
+  due.size
+}
+
+// Publishes a report of a session, and returns its number of records.
+fn State.close(edit self, id: SessionId, now: Moment) -> Int {
+  var progress = @sessions.get(id) else panic("the index has only sessions that exist")
+  usage = stitch.stitch(@pieces_of(id))
+  earlier = progress.latest_report
+  progress.close(usage.up, usage.down)
+
+  @report_count += 1
+  @reports.insert(@report_count, Report {
+    session: id,
+    revision: progress.latest_report.revision,
+    closed_at: now,
+    added_up: usage.up - earlier.up,
+    added_down: usage.down - earlier.down,
+    usage,
+  })
+
+  @sessions.put(id, progress)
+  progress.record_count()
+}
+
+fn State.pieces_of(self, id: SessionId) -> List<Piece> {
+  @slots.all().under(id).map(row => {
+    slot = row.value()
+    Piece { position: row.key().1, accepted: slot.accepted, rivals: slot.rivals }
+  })
 }

@@ -1,0 +1,102 @@
+import ./samples { at, part, session }
+
+const wait = 100s
+
+fn second(n: Int) -> Moment { Moment.from_seconds(n) }
+
+fn State.receive_all(edit self, records: [Record], time: Int) -> Text {
+  records.map(record => "{Char(@receive(record, second(time)).code)}").join("")
+}
+
+// Closes all that's due, and returns the new reports.
+fn State.sweep(edit self, time: Int) -> List<Report> {
+  seen = @report_count
+  while @close_due(second(time), wait) > 0 {}
+  @reports.all().after(seen).values()
+}
+
+fn summary(report: Report) -> Text {
+  verdict = if report.usage.is_complete { "complete" } else { "incomplete" }
+  "revision {report.revision} {verdict} {report.usage.up} +{report.added_up}"
+}
+
+test "a session is closed as soon as it has all its records, in whatever order" {
+  var state = State {}
+  expect state.receive_all([at(3, part(2, 4, :released)), at(1, part(1, 1, :time_limit))], 0)
+    == "AA"
+  expect state.sweep(0).is_empty()
+  expect state.receive_all([at(2, part(1, 2, :handover(2)))], 0) == "A"
+  expect state.sweep(0).map(summary) == ["revision 1 complete 7 +7"]
+  expect state.sweep(1_000).is_empty()
+}
+
+test "the wait runs from a session's latest new record, and a repeat doesn't extend it" {
+  var state = State {}
+  _ = state.receive_all([at(1, part(1, 1, :time_limit))], 0)
+  _ = state.receive_all([at(2, part(1, 2, :time_limit))], 99)
+  expect state.receive_all([at(2, part(1, 2, :time_limit))], 150) == "D"
+  expect state.sweep(198).is_empty()
+  expect state.sweep(199).map(summary) == ["revision 1 incomplete 3 +3"]
+}
+
+test "a late record makes a new revision, which adds only its own bytes" {
+  var state = State {}
+  _ = state.receive_all([at(1, part(1, 1, :time_limit))], 0)
+  expect state.sweep(100).map(summary) == ["revision 1 incomplete 1 +1"]
+  expect state.receive_all([at(1, part(1, 1, :time_limit)), at(2, part(1, 2, :dropped))], 500)
+    == "DA"
+  expect state.sweep(500).map(summary) == ["revision 2 complete 3 +2"]
+
+  expect state.receive_all([at(2, part(2, 50, :dropped))], 600) == "O"
+  expect state.sweep(699).is_empty()
+  expect state.sweep(700).map(summary) == ["revision 3 complete 3 +0"]
+
+  expect state.receive_all([at(3, part(1, 4, :released))], 800) == "A"
+  expect state.sweep(899).is_empty()
+  expect state.sweep(900).map(summary) == ["revision 4 incomplete 7 +4"]
+}
+
+test "a number that's reused after a restart is another session, at every gateway it reaches" {
+  var state = State {}
+  reused = SessionId { ..session, boot: 2 }
+  records = [
+    at(1, part(1, 1, :handover(2))),
+    at(2, part(2, 20, :released), of: reused),
+    at(1, part(1, 10, :handover(2), boot: 2), of: reused),
+  ]
+  expect state.receive_all(records, 0) == "AAA"
+  expect state.sweep(0).map(report => (report.session, report.usage.up)) == [(reused, 30)]
+  expect state.sweep(100).map(report => (report.session, report.usage.up)) == [(session, 1)]
+}
+
+test "a sweep does a limited amount of work, and later ones do the rest" {
+  var state = State {}
+  for number in 0..sessions_per_sweep + 1 {
+    record = at(1, part(1, 1, :released), of: SessionId { ..session, number: u32(number) })
+    _ = state.receive(record, second(0))
+  }
+
+  expect [0, 1, 2].map(_ => state.close_due(second(0), none)) == [sessions_per_sweep, 1, 0]
+}
+
+// Returns whether the rules allow this edit to a State with one closed session.
+fn is_allowed(make_edit: fn(edit State)) -> Bool {
+  var before = State {}
+  _ = before.receive_all([at(1, part(1, 1, :released))], 0)
+  _ = before.sweep(0)
+
+  var after = copy before, tx = saved_state.fake_tx("", Moment.epoch())
+  make_edit(edit after)
+  saved_state.run_rules(before, after, edit tx)
+  tx.broken_rule is none
+}
+
+test "the store refuses to change an accepted part or a published report" {
+  expect is_allowed(state => { _ = state.receive_all([at(1, part(1, 2, :released))], 0) })
+  expect not is_allowed(state => state.slots.put((session, 1), Slot(part(1, 2, :released))))
+  expect not is_allowed(state => state.slots.remove((session, 1)))
+  expect not is_allowed(state => state.reports.remove(1))
+  expect not is_allowed(state => {
+    _ = state.reports.update(1, it => { it.added_up = 0 })
+  })
+}
