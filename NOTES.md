@@ -15,3 +15,11 @@
 5. A record that was acknowledged is never lost, even in a crash, and it reaches a report even if its session never ends.
 6. A session that's still missing records isn't closed until nothing new has come for the whole wait.
 7. A report never changes once it's published, and a reader that goes on from the last one it saw misses none.
+
+## Other rules
+- A new part or a new rival starts a session's wait afresh. A repeated or refused record doesn't.
+- The wait is measured by the machine's clock, and a changed `--wait` applies to sessions that are already open.
+- For the first minute after the collector starts (or the wait, if that's shorter), no session is abandoned, so that gateways can reconnect and send what they were holding.
+- A session that has every position up to its end is closed without waiting, even if a handover in it doesn't join up, since no later record could mend that.
+- Records after one that ends the session are counted, and make it incomplete.
+- Only the accepted parts decide whether a session is complete. A rival never fills a gap, and never makes one.

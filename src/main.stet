@@ -7,15 +7,21 @@ import tasks
 import server/listener
 import server/saved_state
 import server/saved_state_disk
+import ./closer
 import ./gateways
+import ./readers
 import ./state { database }
+
+type Wait = Duration where it > 0s, "must be more than 0s"
 
 data Options is cli.Cli {
   gateways: net.Address,  // where gateways send records
+  readers: net.Address,   // where readers collect sessions
+  wait: Wait = 1h,        // how long an unfinished session may be silent before it's closed
   data: cli.File?,        // the folder that holds what's saved (data by default)
 }
 
-fn serve_gateways(address: net.Address) {
+fn serve_gateways(address: net.Address, wait: Duration) {
   has_listened = listener.serve(
     address.host,
     address.port,
@@ -23,6 +29,19 @@ fn serve_gateways(address: net.Address) {
     port => Console.line("listening for gateways on {address.line_with_port(port)}"),
     connection => gateways.handle_connection(edit connection),
     gateways.send_goodbye,
+    background: () => closer.run(wait),
+  )
+  if not has_listened { tasks.quit(1) }
+}
+
+fn serve_readers(address: net.Address) {
+  has_listened = listener.serve(
+    address.host,
+    address.port,
+    readers.options,
+    port => Console.line("listening for readers on {address.line_with_port(port)}"),
+    connection => readers.handle_connection(edit connection),
+    readers.send_goodbye,
   )
   if not has_listened { tasks.quit(1) }
 }
@@ -34,6 +53,11 @@ fn main() {
   options = cli.read<Options>("stitcher")
   folder: Path = options.data?.path() else "data"
   with saved_state.Store = saved_state_disk.open_in(database, folder) {
-    database.upkeep().run(() => serve_gateways(options.gateways))
+    database.upkeep().run(() => {
+      _ = tasks.all(
+        () => serve_gateways(options.gateways, options.wait),
+        () => serve_readers(options.readers),
+      )
+    })
   }
 }

@@ -1,14 +1,20 @@
 // These tests run the real main on a simulated network, disk and clock.
+import json
 import tasks
-import server/scenarios { checkpoint, power_loss, send_sigterm, set_disk_fault, start, write_bytes }
-import ./record { Record }
-import ./samples { at, part }
+import server/scenarios {
+  checkpoint, close, connect_to, kill, move_clock, power_loss, send_sigterm, set_disk_fault, start,
+  wait, write_bytes,
+}
+import ./record { Record, SessionId }
+import ./samples { at, part, session }
+import ./state { Report }
 import ./wire
 
 with scenarios
 
 fn with_server(scenario: fn()) {
-  scenarios.run(main, settings: ["--gateways", "127.0.0.1:8090"], scenario)
+  settings = ["--gateways", "127.0.0.1:8090", "--readers", "127.0.0.1:9000", "--wait", "10s"]
+  scenarios.run(main, settings: settings, scenario)
 }
 
 // Sends bytes on the named connection, which stays open, and returns what arrives within a second.
@@ -18,6 +24,26 @@ fn send_bytes(connection: Str, bytes: [u8]) -> Text {
 
 fn send(connection: Str, records: [Record]) -> Text {
   send_bytes(connection, records.flat_map(record => wire.encode(record)))
+}
+
+// Sends a reader's request on a new connection.
+fn ask(request: Str, reader: Str = "reader") -> Text {
+  connect_to(reader, 9000)
+  reply = send_bytes(reader, request)
+  close(reader)
+  reply
+}
+
+// Collects every page, as a reader would.
+fn collect_all(reader: Str = "reader") -> List<Report> {
+  var reports = List<Report>()
+  loop {
+    page = ask("collect {reports.size}\n", reader)
+    lines = page.lines()
+    for line in lines[..lines.size - 1] { reports.push(json.decode<Report>(line)) }
+    expect lines.last() == "end {reports.size}"
+    if lines.size == 1 { return reports }
+  }
 }
 
 // ## Gateways
@@ -91,5 +117,118 @@ test "a shutdown doesn't wait for an idle gateway" {
     send_sigterm()
     expect since.exit_codes() == [0]
     expect checkpoint().at - since.at < 1000
+  })
+}
+
+// ## Readers
+
+test "a reader gets a whole session, with its gaps and overlaps" {
+  with_server(() => {
+    expect send("a", [at(1, part(1, 5, :handover(2))), at(3, part(1, 9, :time_limit))]) == "AA"
+    expect send("b", [at(3, part(2, 7, :released))]) == "O"
+    wait(8s)
+    expect ask("collect 0\n") == "end 0\n"
+
+    wait(3s)
+    reply = ask("collect 0\n")
+    closed_at = json.decode<Report>(reply.cut('\n').0).closed_at
+    expect reply
+      == [
+        `{"report":1,"session":{"gateway":1,"boot":1,"number":7},"revision":1,`,
+        "\"closed_at\":\"{closed_at}\",",
+        `"added_up":14,"added_down":140,"usage":{"is_complete":false,"up":14,"down":140,"portions":[`,
+        `{"from":{"gateway":1,"boot":1},"first":1,"last":1,"up":5,"down":50,"reason":{"handover":2}},`,
+        `{"from":{"gateway":1,"boot":1},"first":3,"last":3,"up":9,"down":90,"reason":"time_limit"}],`,
+        `"gaps":[{"kind":"records","after":1,"before":3},{"kind":"end","after":3,"before":null}],`,
+        `"overlaps":[{"position":3,`,
+        `"accepted":{"from":{"gateway":1,"boot":1},"up":9,"down":90,"reason":"time_limit"},`,
+        `"rivals":[{"from":{"gateway":2,"boot":1},"up":7,"down":70,"reason":"released"}]}]}}`,
+        "\nend 1\n",
+      ].join("")
+    expect ask("collect 1\n") == "end 1\n"
+  })
+}
+
+test "each reader gets every report, a page at a time, and the same ones after a restart" {
+  with_server(() => {
+    sessions = List.filled_by(300, i => SessionId { ..session, number: u32(i) })
+    expect send("a", sessions.map(id => at(1, part(1, 5, :released), of: id))) == "A".repeat(300)
+    wait(2s)
+    expect not ask("collect 0\n").ends_with("end 300\n")
+    (first, second) = tasks.all(() => collect_all("billing"), () => collect_all("audit"))
+    expect first == second and first.map(report => report.session).sorted() == sessions
+
+    power_loss()
+    start([])
+    expect collect_all() == first
+  })
+}
+
+test "a bad request is refused" {
+  with_server(() => {
+    expect ask("collect 1\ncollect 0\n") == "error no_such_report\nend 0\n"
+    for line in [
+      "",
+      "collect",
+      "collect -1",
+      "collect 0 0",
+      "collect " + "9".repeat(30),
+      "x".repeat(99),
+    ] {
+      expect ask("{line}\ncollect 0\n") == "error bad_request\n"
+    }
+  })
+}
+
+// ## Failures
+
+test "after an outage, gateways have time to finish their sessions before any is abandoned" {
+  with_server(() => {
+    unlucky = SessionId { ..session, number: 8 }
+    beginning = part(1, 1, :time_limit)
+    expect send("a", [at(1, beginning), at(1, beginning, of: unlucky)]) == "AA"
+    kill()
+    move_clock(2h)
+    start([])
+    wait(5s)
+    expect send("b", [at(2, part(1, 2, :released))]) == "A"
+    wait(7s)
+    expect collect_all().map(report => (report.session, report.usage.is_complete))
+      == [(session, true), (unlucky, false)]
+  })
+}
+
+test "a session that falls due while the disk is full is reported once there's room" {
+  with_server(() => {
+    expect send("a", [at(1, part(1, 5, :time_limit))]) == "A"
+    set_disk_fault(:full)
+    wait(15s)
+    expect collect_all().is_empty()
+    set_disk_fault(:ok)
+    wait(5s)
+    expect collect_all().map(report => report.added_up) == [5]
+  })
+}
+
+// This runs many times, each with a different fault inside `simulate`: a crash, a power loss, a
+// full disk or a failed sync, at each write and sync in turn.
+test "whatever fails, an acknowledged record is kept, and every byte is reported once" {
+  with_server(() => {
+    records = [at(1, part(1, 1, :handover(2))), at(2, part(2, 2, :released))]
+    replies = simulate(() => {
+      sent = tasks.map_index(2, i => send("gateway-{i}", [records[i]]))
+      wait(2s)  // The session is closed in this time.
+      sent
+    })
+
+    for i, reply in replies {
+      again = send("retry", [records[i]])
+      expect again == "D" or (again == "A" and reply != "A")
+    }
+
+    wait(2s)
+    reports = collect_all()
+    expect reports.sum(report => report.added_up) == 3
+    expect reports.last() is some(latest) and latest.usage.is_complete and latest.usage.up == 3
   })
 }

@@ -1,4 +1,5 @@
 // A partial record, which is one gateway's account of one stretch of a session.
+import json { Json }
 
 // These limits keep a session's total within an Int. The first allows a record a minute for 69
 // days.
@@ -15,7 +16,7 @@ pub data Node { gateway: u32, boot: u32 }
 // A session's number only means something within the run of the gateway that gave it out, so that
 // run is part of its identity. It keeps this identity wherever it's handed over.
 pub data SessionId { gateway: u32, boot: u32, number: u32 }
-pub SessionId is Ordered
+pub SessionId is Ordered, Json
 
 pub fn SessionId.origin(self) -> Node { Node { gateway: @gateway, boot: @boot } }
 

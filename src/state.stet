@@ -1,4 +1,5 @@
 // The stored data, and the rules that every change to it has to follow.
+import json { Json }
 import server/saved_state
 import server/store
 import ./progress { Progress }
@@ -21,6 +22,8 @@ pub data Report {
   added_down: Int,
   usage: Usage,
 }
+
+pub Report is Json
 
 // The open sessions, by when they were last heard from.
 data OpenSessions { ready: store.Index<Moment>, waiting: store.Index<Moment> }

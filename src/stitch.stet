@@ -1,4 +1,5 @@
 // Joins a session's parts, and says what's missing from them and what's claimed twice.
+import json { Json }
 import ./record { max_records_per_session, Node, Part, Position, Reason }
 
 // The part that was accepted for a position, and any others that were claimed for it.
@@ -17,6 +18,7 @@ pub type GapKind =
 
 // A gap lies between two accepted records, or on one side of the first or the last.
 pub data Gap { kind: GapKind, after: Position?, before: Position? }
+pub Gap is Json { writes_null = true }
 
 pub data Usage {
   is_complete: Bool,

@@ -1,0 +1,24 @@
+// The background work that closes sessions.
+import tasks
+import server/rules
+import ./state { database }
+
+const sweep_interval = 1s
+
+// The time that the collector was down counts as silence, though gateways may have had records for
+// it. So after a start they get this long to send those, before any session is abandoned.
+const time_to_reconnect = 1m
+
+// Runs until it's canceled.
+pub fn run(wait: Duration) {
+  abandons_from = Clock.monotonic() + min(wait, time_to_reconnect)
+  while tasks.sleep(sweep_interval) is :woke {
+    sweep(if Clock.monotonic() >= abandons_from { wait } else { none }) catch e {
+      if not tasks.is_canceled() { Log.line("can't close sessions, and will try again: {e}") }
+    }
+  }
+}
+
+fn sweep(wait: Duration?) {
+  while database.change(rules.no_caller(), (state, tx) => state.close_due(tx.now, wait)) > 0 {}
+}
