@@ -4,3 +4,4 @@ limits src/main.stet
   may listen on $--gateways, $--readers
   may edit $--data, data
   may read $BACKUP_SENT
+  may connect to $--to

@@ -2,6 +2,7 @@
 // its protocols.
 import cli
 import net
+import settings
 import system
 import tasks
 import server/listener
@@ -10,15 +11,30 @@ import server/saved_state_disk
 import ./closer
 import ./gateways
 import ./readers
+import ./simulator
 import ./state { database }
+import ./traffic
 
 type Wait = Duration where it > 0s, "must be more than 0s"
 
-data Options is cli.Cli {
+// Joins gateways' partial usage records into whole sessions.
+type Command is cli.Cli =
+  | serve(Serve)        // run the collector
+  | simulate(Simulate)  // send a collector the records of some made-up gateways
+
+data Serve {
   gateways: net.Address,  // where gateways send records
   readers: net.Address,   // where readers collect sessions
   wait: Wait = 1h,        // how long an unfinished session may be silent before it's closed
   data: cli.File?,        // the folder that holds what's saved (data by default)
+}
+
+data Simulate {
+  to: settings.Peer,                   // the collector's address for gateways
+  gateways: traffic.GatewayCount = 4,  // how many gateways there are
+  sessions: u32 = 100,                 // how many sessions they carry
+  trouble: traffic.Percent = 5,        // the chance of each mishap, in percent
+  seed: u64 = 1,                       // the same seed sends the same records
 }
 
 fn serve_gateways(address: net.Address, wait: Duration) {
@@ -46,11 +62,8 @@ fn serve_readers(address: net.Address) {
   if not has_listened { tasks.quit(1) }
 }
 
-// The exit code is 2 for a bad option, 3 if the data is in use, 4 if it's damaged, and 1 for any
-// other failure.
-fn main() {
+fn serve(options: Serve) {
   system.private_file_modes()  // so that this machine's other users can't read what it saves
-  options = cli.read<Options>("stitcher")
   folder: Path = options.data?.path() else "data"
   with saved_state.Store = saved_state_disk.open_in(database, folder) {
     database.upkeep().run(() => {
@@ -59,5 +72,23 @@ fn main() {
         () => serve_readers(options.readers),
       )
     })
+  }
+}
+
+fn simulate_gateways(options: Simulate) {
+  var network = traffic.Network(options.gateways, options.trouble, options.seed)
+  tally = simulator.run(options.to, edit network, options.sessions)
+  Console.print(
+    "accepted {tally.accepted}, duplicates {tally.duplicates}, overlaps {tally.overlaps}"
+  )
+  Console.print("accepted bytes: up {tally.up}, down {tally.down}")
+}
+
+// The exit code is 2 for a bad option, 3 if the data is in use, 4 if it's damaged, and 1 for any
+// other failure.
+fn main() {
+  match cli.read<Command>("stitcher") {
+    :serve(options) => serve(options)
+    :simulate(options) => simulate_gateways(options)
   }
 }

@@ -13,7 +13,9 @@ import ./wire
 with scenarios
 
 fn with_server(scenario: fn()) {
-  settings = ["--gateways", "127.0.0.1:8090", "--readers", "127.0.0.1:9000", "--wait", "10s"]
+  settings = [
+    "serve", "--gateways", "127.0.0.1:8090", "--readers", "127.0.0.1:9000", "--wait", "10s",
+  ]
   scenarios.run(main, settings: settings, scenario)
 }
 
