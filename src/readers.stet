@@ -1,5 +1,6 @@
 // Handles a reader's connection. The collector keeps nothing about a reader, which says in each
 // request how far it has got.
+import error
 import format
 import json { Json }
 import net
@@ -9,8 +10,12 @@ import ./state { database, Report, State }
 
 const max_line_size = 64
 
-// A page ends with the first report that takes it to this many bytes.
-const page_size = 64 << 10
+// A page ends with the first report that takes it to this many portions, gaps and claims.
+const items_per_page = 250
+
+// An item is about 200 bytes of JSON, and is held a few times over while its page is built and
+// sent.
+const memory_per_item = 1 << 10
 
 pub const options: listener.Options = listener.Options {
   idle_timeout: 5m,
@@ -29,33 +34,48 @@ pub fn handle_connection(edit connection: listener.Connection) {
     after = parse_request(connection.read_line(max_line_size))
       else return connection.send("error bad_request\n")
 
-    reply = store.read_state(database.state(), state => page(state, after)) catch e {
+    send_page(edit connection, after) catch error.Error(e) {
       Log.line("can't read reports: {e}")
       return connection.send("error try_later\n")
     }
-
-    connection.send(reply)
   }
 }
 
 // Returns the N of `collect N`.
 fn parse_request(line: [u8]) -> Int? { (try line.strip_prefix("collect ")).parse_digits(10) }
 
-fn page(state: State, after: Int) -> Text {
+fn send_page(edit connection: listener.Connection, after: Int) {
   // The reader got its number from other data, so an empty page would make it skip reports.
-  if after > state.report_count { return "error no_such_report\n" }
+  if after > database.state().report_count { return connection.send("error no_such_report\n") }
 
-  var reply = "", last = after
-  for row in state.reports.all().after(after) {
-    last = row.key()
-    reply.add(json.encode(NumberedReport { report: last, body: format.Flat(row.value()) }))
+  // Reports never change, so the page is the same after waiting for memory.
+  page = store.read_state(database.state(), state => plan_page(state, after))
+  connection.reserve_memory(page.items * memory_per_item)
+  connection.send(store.read_state(database.state(), state => write_page(state, page)))
+}
 
-    reply.push('\n')
-    if reply.size >= page_size { break }
+data Page { after: Int, last: Int, items: Int }
+
+fn plan_page(state: State, after: Int) -> Page {
+  var page = Page { after, last: after, items: 0 }
+  for row in state.report_sizes.all().after(after) {
+    page.last = row.key()
+    page.items += row.value()
+    if page.items >= items_per_page { break }
   }
 
-  reply.add("end {last}\n")
-  reply
+  page
+}
+
+fn write_page(state: State, page: Page) -> Text {
+  var text = ""
+  for row in state.reports.all().after(page.after).through(page.last) {
+    text.add(json.encode(NumberedReport { report: row.key(), body: format.Flat(row.value()) }))
+    text.push('\n')
+  }
+
+  text.add("end {page.last}\n")
+  text
 }
 
 pub fn send_goodbye(socket: net.Conn, reason: listener.EndReason) {

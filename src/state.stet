@@ -45,6 +45,9 @@ pub type State {
   // Reports are numbered from 1, in the order that they were published.
   pub readonly reports: store.Table<Int, Report, store.OnDisk> = store.Table(),
   pub readonly report_count: Int = 0,
+
+  // How many items each report lists, so that memory can be set aside before a large one is read.
+  pub readonly report_sizes: store.Table<Int, Int, store.OnDisk> = store.Table(),
 }
 
 pub State is store.Tables
@@ -158,6 +161,7 @@ fn State.close(edit self, id: SessionId, now: Moment) -> Int {
   progress.close(usage.up, usage.down)
 
   @report_count += 1
+  @report_sizes.insert(@report_count, usage.item_count())
   @reports.insert(@report_count, Report {
     session: id,
     revision: progress.latest_report.revision,

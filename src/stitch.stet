@@ -29,6 +29,10 @@ pub data Usage {
   overlaps: List<Piece>,
 }
 
+pub fn Usage.item_count(self) -> Int {
+  @portions.size + @gaps.size + @overlaps.sum(overlap => 1 + overlap.rivals.size)
+}
+
 // ## What the claims mean
 
 // The next record is from the same run of the same gateway, or from the one that was handed over
