@@ -1,2 +1,95 @@
 # Partial Session Record Stitcher
-A collector that joins partial usage records from several mobile gateways into whole data sessions. SPEC.md is the brief, and NOTES.md has the rules.
+A collector that joins partial usage records from several mobile gateways into whole data sessions. Gateways stream binary records to one TCP port. Readers collect the closed sessions from another, as JSON, with their missing portions and overlapping claims named.
+
+## Running it
+    stet build
+    tmp/main serve --gateways 127.0.0.1:7000 --readers 127.0.0.1:7001 --wait 5s
+
+In a second terminal, play four gateways that hand over, restart, and lose and repeat records. Then collect the sessions, with bash:
+
+    tmp/main simulate --to 127.0.0.1:7000 --sessions 20
+    sleep 7
+    exec 3<>/dev/tcp/127.0.0.1/7001; echo 'collect 0' >&3; sed '/^end/q' <&3
+
+`--wait` is how long an unfinished session may be silent before it's closed, and is an hour by default. Everything is saved in the folder `data`, or the one that `--data` names, and nothing is ever removed. There's no sign-in, so listen only where gateways and readers are trusted.
+
+## For gateways
+A session is identified by the gateway that opened it, that gateway's *boot number* at the time, and the number that it gave the session. A gateway takes a new boot number whenever it starts, so it can reuse session numbers. At a handover, it passes the session's identity and next position to the new gateway.
+
+A record is 47 bytes, and its numbers are unsigned and big-endian.
+
+| Offset | Size | Field |
+|-|-|-|
+| 0 | 2 | The marker `d5 01` |
+| 2 | 4 | The gateway that opened the session |
+| 6 | 4 | Its boot number at the time |
+| 10 | 4 | The session's number |
+| 14 | 4 | The position, counting from 1 through all handovers. Position 1 has to come from the gateway and boot that opened the session |
+| 18 | 4 | The gateway that made this record |
+| 22 | 4 | Its boot number when it made it |
+| 26 | 8 | Bytes up, in this record alone, and at most 10^13 |
+| 34 | 8 | Bytes down, likewise |
+| 42 | 1 | The reason for closing: 1 `time_limit`, 2 `volume_limit`, 3 `handover`, 4 `released`, 5 `dropped`. The last two end the session |
+| 43 | 4 | The next gateway for a handover, and otherwise 0 |
+
+Records may be sent in any order, without waiting. Each gets one byte in reply, in order, once it's on disk. Keep reading the replies, and send again any record that got none, which is always safe. A connection that's idle for an hour is closed.
+
+| Reply | Meaning |
+|-|-|
+| `A` | Accepted and counted |
+| `D` | A duplicate of an accepted record, which isn't counted again |
+| `O` | An overlap: a different record came first for this position. This one is reported as its rival, and isn't counted |
+| `I` | Refused, because a field is invalid |
+| `Q` | Refused, because the session has 100,000 records or the position has 100 rivals |
+| `T` | It may not have been saved. The connection closes, so send it again later |
+| `?` | The marker is missing. The connection closes |
+
+## For readers
+A session is closed within about a second of having every record up to its end, or else of its wait running out. That publishes a *report*. Reports are numbered from 1, and never change.
+
+Send the line `collect N`, where N is the last report that you have, or 0. The reply is a page of later reports, one on each line, and then `end M`, where M is the N to send next. If M is N, there's nothing new yet. The other replies are `error no_such_report`, and `error bad_request` and `error try_later`, which close the connection. So do five idle minutes.
+
+This report, spread over several lines, is of a session that lost its second record and its end:
+
+    {"report":1,"session":{"gateway":1,"boot":1,"number":7},"revision":1,
+     "closed_at":"2027-03-01T09:00:11.030Z","added_up":14,"added_down":140,
+     "usage":{"is_complete":false,"up":14,"down":140,
+      "portions":[
+       {"from":{"gateway":1,"boot":1},"first":1,"last":1,"up":5,"down":50,"reason":{"handover":2}},
+       {"from":{"gateway":1,"boot":1},"first":3,"last":3,"up":9,"down":90,"reason":"time_limit"}],
+      "gaps":[{"kind":"records","after":1,"before":3},{"kind":"end","after":3,"before":null}],
+      "overlaps":[{"position":3,
+       "accepted":{"from":{"gateway":1,"boot":1},"up":9,"down":90,"reason":"time_limit"},
+       "rivals":[{"from":{"gateway":2,"boot":1},"up":7,"down":70,"reason":"released"}]}]}}
+
+A portion is an unbroken run of records from one gateway. A gap lies between the accepted positions `after` and `before`, and has one of these kinds:
+
+| Kind | Meaning |
+|-|-|
+| `beginning`, `records`, `end` | Records are missing at the start, in the middle or at the end |
+| `handover` | The gateway changed without a handover, or the next record isn't from the one that was handed over to |
+| `restart` | The gateway restarted between the two records |
+| `past_end` | There's a record right after one that ended the session |
+
+**A session can be reported more than once.** A new record for a closed session opens it again, and its next report has a higher `revision`, which replaces the earlier ones. So either keep each session's latest `usage`, or add up `added_up` and `added_down`, which count each byte once. Totals can reach 10^18, so read them as 64-bit integers.
+
+## What's proved
+Given a session's accepted parts (src/stitch.stet):
+- Its bytes are their sum, and its portions add up to the same.
+- It's called complete exactly when it has a beginning, an end and no gaps, including at handovers.
+- Each place where something is missing is listed as a gap, and no other place is. The overlaps are just the positions that have rivals.
+
+When a record arrives (src/state.stet and src/wire.stet):
+- It's accepted exactly when its position is empty and its session isn't full. A repeat of an accepted record is a duplicate, and no record displaces one.
+- It changes no session from another boot or another opening gateway, so a reused number can't touch the older session.
+- A record that was encoded is decoded unchanged.
+
+These proofs assume that the store's tables work as documented. Two more rules are checked on every change, which isn't saved if it breaks one: an accepted part is never changed or removed, and nor is a published report.
+
+## What's only tested
+- Fetching a session's parts to stitch them, when it's closed, its revisions and their added bytes. These are compared with a plain model, in src/model.tests.
+- Each gap's kind, where portions are divided, the JSON, paging and the simulator.
+- That acknowledged records and published reports survive crashes, power failures and a full disk, and that gateways can send at the same time (src/main.tests).
+- The largest sessions, through the built program (test/largest.py). Their reports are up to 22 MB, and collecting one needs about 500 MB of memory to be allowed.
+
+On four cores, the collector took 2 million records from eight simulated gateways in 54 seconds, using 110 MB of memory and 250 MB of disk.
