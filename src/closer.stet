@@ -13,12 +13,17 @@ const time_to_reconnect = 1m
 pub fn run(wait: Duration) {
   abandons_from = Clock.monotonic() + min(wait, time_to_reconnect)
   while tasks.sleep(sweep_interval) is :woke {
-    sweep(if Clock.monotonic() >= abandons_from { wait } else { none }) catch e {
+    sweep(wait, abandons_from) catch e {
       if not tasks.is_canceled() { Log.line("can't close sessions, and will try again: {e}") }
     }
   }
 }
 
-fn sweep(wait: Duration?) {
-  while database.change(rules.no_caller(), (state, tx) => state.close_due(tx.now, wait)) > 0 {}
+// While whole sessions keep coming, a sweep may never end. So it reads the clock for each change.
+fn sweep(wait: Duration, abandons_from: MonotonicTime) {
+  loop {
+    silence: Duration? = if Clock.monotonic() >= abandons_from { wait } else { none }
+    closed = database.change(rules.no_caller(), (state, tx) => state.close_due(tx.now, silence))
+    if closed == 0 { return }
+  }
 }

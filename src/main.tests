@@ -12,12 +12,12 @@ import ./wire
 
 with scenarios
 
-fn with_server(scenario: fn()) {
-  settings = [
-    "serve", "--gateways", "127.0.0.1:8090", "--readers", "127.0.0.1:9000", "--wait", "10s",
-  ]
-  scenarios.run(main, settings: settings, scenario)
+fn with_options(options: [Str], scenario: fn()) {
+  command: List<Str> = ["serve", "--gateways", "127.0.0.1:8090", "--readers", "127.0.0.1:9000"]
+  scenarios.run(main, settings: command + options, scenario)
 }
+
+fn with_server(scenario: fn()) { with_options(["--wait", "10s"], scenario) }
 
 // Sends bytes on the named connection, which stays open, and returns what arrives within a second.
 fn send_bytes(connection: Str, bytes: [u8]) -> Text {
@@ -179,6 +179,55 @@ test "a bad request is refused" {
     ] {
       expect ask("{line}\ncollect 0\n") == "error bad_request\n"
     }
+  })
+}
+
+// ## Waiting
+
+test "the wait is an hour by default" {
+  with_options([], () => {
+    expect send("a", [at(1, part(1, 1, :time_limit))]) == "A"
+    wait(59m)
+    wait(58s)
+    expect collect_all().is_empty()
+    wait(3s)
+    expect collect_all().map(report => report.session) == [session]
+  })
+}
+
+test "with a long wait, no session is abandoned for a minute after a start, but whole ones close" {
+  with_options([], () => {
+    whole = SessionId { ..session, number: 8 }
+    expect send("a", [at(1, part(1, 1, :time_limit))]) == "A"
+    kill()
+    move_clock(2h)
+    start([])
+    expect send("b", [at(1, part(1, 2, :released), of: whole)]) == "A"
+    wait(58s)
+    expect collect_all().map(report => report.session) == [whole]
+    wait(3s)
+    expect collect_all().map(report => report.session) == [whole, session]
+  })
+}
+
+test "a silent session is abandoned even if whole ones have kept coming ever since the start" {
+  with_options(["--wait", "3s"], () => {
+    expect send("a", [at(1, part(1, 1, :time_limit))]) == "A"
+
+    // Another session becomes whole while each sweep is being saved, so no sweep finds nothing.
+    set_disk_fault(:slow(300ms))
+    pages = tasks.map_index(4, gateway => {
+      _ = tasks.sleep(200ms * gateway)
+      for i in 0..12 {
+        id = SessionId { ..session, number: u32(100 * (gateway + 1) + i) }
+        frame = wire.encode(at(1, part(1, 1, :released), of: id))
+        expect write_bytes("gateway-{gateway}", frame, 5s).bytes() == "A"
+      }
+
+      ask("collect 0\n", "reader-{gateway}")
+    })
+
+    expect pages.all(page => page.contains(`"is_complete":false`))
   })
 }
 
