@@ -1,53 +1,99 @@
 // Compares the collector with a plain model that's written from SPEC.md and README.md, and shares
 // none of its logic.
-import ./record { Node, Part, Reason, Record, SessionId }
+import ./record { ByteCount, Node, Part, Position, Reason, Record, SessionId }
 import ./state { Report, State }
+import ./stitch { Gap, GapKind, Piece, Portion, Usage }
+import ./traffic { Network, Percent }
 import ./wire { Reply }
 
-const wait = 3
+const wait = 3s
 
-// There are few values of each, so that records often meet.
-type Two = u32 where 1 <= it <= 2
-type Four = Int where 1 <= it <= 4
-type Closing = interim | handover(Two) | end
+// ## The model
 
-type Step =
-  | send(boot: Two, position: Four, gateway: Two, gateway_boot: Two, bytes: Four, closing: Closing)
-  | resend(Four)
-  | tick
+// All the distinct records of one session, in the order that they came.
+type History { records: List<Record> = [] }
 
-type Model {
-  kept: List<Record> = [],                  // Every distinct record, in the order that they came.
-  unreported: Map<SessionId, Int> = Map(),  // When each open session last had something new.
+fn History.claims(self, position: Int) -> List<Part> {
+  @records.filter(it => it.position == position).map(it => it.part)
 }
 
-fn Model.counted(self, id: SessionId, position: Int) -> Part? {
-  @kept.first_where(it => it.session == id and it.position == position)?.part
+fn History.counted(self, position: Int) -> Part { @claims(position)[0] }
+
+fn History.positions(self) -> List<Position> {
+  Set.of(@records.map(it => it.position)).keys().sorted()
 }
 
-fn Model.receive(edit self, record: Record, now: Int) -> Reply {
-  counted = @counted(record.session, record.position)
-  if not @kept.has(record) {
-    @kept.push(record)
-    @unreported[record.session] = now
+fn History.ends_at(self, position: Int) -> Bool {
+  @counted(position).reason is :released | :dropped
+}
+
+// Whether it has every position up to its first end, and none after that.
+fn History.has_all(self) -> Bool {
+  end = @positions().first_where(n => @ends_at(n)) else return false
+  @positions().last() == end and @positions().size == end
+}
+
+// README.md's table of gaps, for two positions that have no record between them.
+fn History.gap_kind(self, after: Int, before: Int) -> GapKind? {
+  (earlier, later) = (@counted(after), @counted(before))
+  if before - after > 1 { return :records }
+  if @ends_at(after) { return :past_end }
+  expected = if earlier.reason is :handover(to) { to } else { earlier.from.gateway }
+  if later.from.gateway != expected { return :handover }
+  if earlier.reason is not :handover(_) and later.from.boot != earlier.from.boot { return :restart }
+  none
+}
+
+fn History.gaps(self) -> List<Gap> {
+  positions = @positions()
+  (first, last) = (positions[0], positions[positions.size - 1])
+  var gaps = List<Gap>()
+  if first > 1 {
+    gaps.push(Gap { kind: :beginning, after: none, before: first })
   }
 
-  if counted is none { :accepted } else if counted == record.part { :duplicate } else { :overlap }
+  for i in 1..positions.size {
+    (after, before) = (positions[i - 1], positions[i])
+    if @gap_kind(after, before) is some(kind) { gaps.push(Gap { kind, after, before }) }
+  }
+
+  if not @ends_at(last) { gaps.push(Gap { kind: :end, after: last, before: none }) }
+  gaps
 }
 
-fn Model.parts(self, id: SessionId) -> List<Part> { [1, 2, 3, 4].filter_map(n => @counted(id, n)) }
+// Whether this position and the next are in one unbroken run from one gateway.
+fn History.runs_on(self, position: Int) -> Bool {
+  here = @claims(position).first() else return false
+  here.reason is :time_limit | :volume_limit and @claims(position + 1).first()?.from == here.from
+}
+
+fn History.portions(self) -> List<Portion> {
+  positions = @positions()
+  positions.filter(n => not @runs_on(n - 1)).map(first => {
+    last = positions.first_where(n => n >= first and not @runs_on(n)) else panic("a run ends")
+    parts = positions.filter(n => first <= n <= last).map(n => @counted(n))
+    Portion {
+      from: @counted(first).from,
+      first,
+      last,
+      up: parts.sum(part => part.up),
+      down: parts.sum(part => part.down),
+      reason: @counted(last).reason,
+    }
+  })
+}
 
 // Follows the session from its beginning, as a phone would.
-fn Model.is_complete(self, id: SessionId) -> Bool {
+fn History.is_complete(self, id: SessionId) -> Bool {
   var gateway = id.gateway, boot: u32? = id.boot
-  for position in 1..=4 {
-    part = @counted(id, position) else return false
+  for position in 1..=@records.size {
+    part = @claims(position).first() else return false
     if part.from.gateway != gateway or (boot is not none and boot != part.from.boot) {
       return false
     }
 
     match part.reason {
-      :released | :dropped => return @parts(id).size == position
+      :released | :dropped => return @positions().size == position
       :time_limit | :volume_limit => boot = part.from.boot
       :handover(to) => {
         gateway = to
@@ -59,72 +105,166 @@ fn Model.is_complete(self, id: SessionId) -> Bool {
   false
 }
 
-// Whether it has every position up to an end, and none after that.
-fn Model.has_all(self, id: SessionId) -> Bool {
-  parts = @parts(id)
-  (parts.find_where(part => part.reason is :released) else return false) == parts.size - 1
-    and [1, 2, 3, 4].all(n => (@counted(id, n) is not none) == (n <= parts.size))
+fn History.usage(self, id: SessionId) -> Usage {
+  Usage {
+    is_complete: @is_complete(id),
+    up: @positions().sum(n => @counted(n).up),
+    down: @positions().sum(n => @counted(n).down),
+    portions: @portions(),
+    gaps: @gaps(),
+    overlaps: @positions().filter(n => @claims(n).size > 1).map(position => {
+      Piece { position, accepted: @counted(position), rivals: @claims(position)[1..] }
+    }),
+  }
 }
 
-fn Model.check_report(edit self, report: Report, now: Int) {
-  id = report.session
-  heard_at = @unreported.swap_remove(id) else panic("it was reported with nothing new")
-  expect @has_all(id) or now - heard_at >= wait
-  expect report.usage.is_complete == @is_complete(id)
-  expect report.usage.up == @parts(id).sum(part => part.up)
-  expect report.usage.down == @parts(id).sum(part => part.down)
-
-  rivals = @kept.filter(it => it.session == id and @counted(id, it.position) != it.part)
-  expect report.usage.overlaps.flat_map(it => it.rivals)
-    == rivals.sorted_by(it => it.position).map(it => it.part)
+type Model {
+  histories: Map<SessionId, History> = Map(),
+  deadlines: Map<SessionId, Moment> = Map(),  // When each open session is to be closed.
+  reports: List<Report> = [],
 }
 
-fn record_for(step: Step, model: Model) -> Record? {
-  match step {
-    :tick => none
-    :resend(back) => model.kept.get(model.kept.size - back)
-    :send(boot, position, gateway, gateway_boot, bytes, closing) => {
-      session = SessionId { gateway: 1, boot, number: 7 }
-      from = if position == 1 {
-        Node { gateway: 1, boot }
-      } else {
-        Node { gateway, boot: gateway_boot }
-      }
+fn Model.receive(edit self, record: Record, now: Moment) -> Reply {
+  id = record.session
+  edit history = @histories.get_or_insert(id, History {})
+  claims = history.claims(record.position)
+  if not claims.has(record.part) {
+    history.records.push(record)
 
-      reason: Reason = match closing {
-        :interim => :time_limit
-        :handover(to) => :handover(to)
-        :end => :released
-      }
+    // A rival doesn't delay a session that's about to be closed whole.
+    is_prompt = if claims.is_empty() { history.has_all() } else { @deadlines.get(id) == now }
+    @deadlines[id] = if is_prompt { now } else { now + wait }
+  }
 
-      Record { session, position, part: Part { from, up: bytes, down: 10 * bytes, reason } }
+  if claims.is_empty() {
+    :accepted
+  } else if claims[0] == record.part {
+    :duplicate
+  } else {
+    :overlap
+  }
+}
+
+// Returns the new reports, in the order of their sessions.
+fn Model.close_due(edit self, now: Moment) -> List<Report> {
+  due = @deadlines.keys().filter(id => @deadlines[id] <= now).sorted()
+  @deadlines.retain((id, _) => not due.has(id))
+  reports = due.map(id => {
+    earlier = @reports.filter(report => report.session == id)
+    usage = @histories[id].usage(id)
+    Report {
+      session: id,
+      revision: earlier.size + 1,
+      closed_at: now,
+      added_up: usage.up - earlier.sum(report => report.added_up),
+      added_down: usage.down - earlier.sum(report => report.added_down),
+      usage,
+    }
+  })
+
+  @reports.extend(reports)
+  reports
+}
+
+// ## Running both
+
+type Trial { state: State = State(), model: Model = Model {}, now: Moment = Moment.epoch() }
+
+fn Trial.send(edit self, record: Record) {
+  expect @state.receive(record, @now) == @model.receive(record, @now)
+}
+
+fn Trial.tick(edit self) {
+  @now += 1s
+  seen = @state.report_count
+  closed = @state.close_due(@now, wait)
+  published = @state.reports.all().after(seen).values()
+  expect published.sorted_by(report => report.session) == @model.close_due(@now)
+  expect closed == published.size and @state.report_count == @model.reports.size
+}
+
+fn Trial.wait_out(edit self) {
+  for _ in 0..wait.seconds() { @tick() }
+  expect @model.deadlines.is_empty()
+  expect @state.reports.all().keys() == List.filled_by(@model.reports.size, i => i + 1)
+}
+
+// Each differs from the first in just one field.
+table Session   | gateway: u32 | boot: u32 | number: u32 {
+  usual         | 1            | 1         | 7
+  other_number  | 1            | 1         | 8
+  other_boot    | 1            | 2         | 7
+  other_gateway | 2            | 1         | 7
+}
+
+// There are few values of each, so that records often meet.
+type Two = u32 where 1 <= it <= 2
+type Four = Int where 1 <= it <= 4
+type Place = early(Four) | next | anywhere(Position)
+type Closing = time_limit | volume_limit | handover(Two) | released | dropped
+
+data Draw {
+  session: Session,
+  place: Place,
+  gateway: Two,
+  boot: Two,
+  up: ByteCount,
+  down: ByteCount,
+  closing: Closing,
+}
+
+type Step = send(Draw) | resend(back: Four) | tick
+
+fn Draw.record(self, sent: [Record]) -> Record {
+  session = SessionId { gateway: @session.gateway, boot: @session.boot, number: @session.number }
+  position: Position = match @place {
+    :early(n) => n
+    :anywhere(n) => n
+    :next => {
+      var free = 1
+      while sent.any(it => it.session == session and it.position == free) { free += 1 }
+      free
     }
   }
+
+  reason: Reason = match @closing {
+    :time_limit => :time_limit
+    :volume_limit => :volume_limit
+    :handover(to) => :handover(to)
+    :released => :released
+    :dropped => :dropped
+  }
+
+  from = if position == 1 { session.origin() } else { Node { gateway: @gateway, boot: @boot } }
+  Record { session, position, part: Part { from, up: @up, down: @down, reason } }
 }
 
-test "the collector agrees with the model, and reports every accepted byte once" (
-  steps: List<Step>,
-) {
-  var state = State(), model = Model {}, now = 0
-  for step in steps + List.filled(wait, Step.tick) {
-    if record_for(step, model) is some(record) {
-      expect state.receive(record, Moment.from_seconds(now)) == model.receive(record, now)
-      continue
+test "every reply and every report is the model's, and comes at the same time" (steps: List<Step>) {
+  var trial = Trial {}, sent = List<Record>()
+  for step in steps {
+    record = match step {
+      :send(draw) => draw.record(sent)
+      :resend(back) => sent.get(sent.size - back) else continue
+      :tick => {
+        trial.tick()
+        continue
+      }
     }
 
-    now += 1
-    seen = state.report_count
-    _ = state.close_due(Moment.from_seconds(now), Duration.from_seconds(wait))
-    for report in state.reports.all().after(seen).values() { model.check_report(report, now) }
-    expect model.unreported.all((_, heard_at) => now - heard_at < wait)
+    trial.send(record)
+    sent.push(record)
   }
 
-  expect model.unreported.is_empty()
-  for boot in [u32(1), 2] {
-    id = SessionId { gateway: 1, boot, number: 7 }
-    reports = state.reports.all().values().filter(report => report.session == id)
-    expect reports.sum(report => report.added_up) == model.parts(id).sum(part => part.up)
-    expect reports.sum(report => report.added_down) == model.parts(id).sum(part => part.down)
-    expect reports.map(report => report.revision) == List.filled_by(reports.size, i => i + 1)
+  trial.wait_out()
+}
+
+// Drawn records seldom join up for long, but a simulated network's do.
+test "a simulated network's sessions are reported as the model says" (trouble: Percent, seed: u64) {
+  var trial = Trial {}, network = Network(3, trouble, seed)
+  for batch in network.next_records(6).chunks(3) {
+    for record in batch { trial.send(record) }
+    trial.tick()
   }
+
+  trial.wait_out()
 }
