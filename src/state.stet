@@ -75,6 +75,18 @@ pub State is saved_state.Stored {
 
 // ## Receiving
 
+spec fn State.has_saved(self, record: Record) -> Bool {
+  @slots.row((record.session, record.position)) is some(slot)
+    and (slot.accepted == record.part or slot.rivals.has(record.part))
+}
+
+// These are README.md's limits, written out so that the claims don't take them from the code.
+spec fn State.lacks_room_for(self, record: Record) -> Bool {
+  (@sessions.row(record.session) is some(so_far)
+      and so_far.part_count + so_far.rival_count >= 100_000)
+    or (@slots.row((record.session, record.position)) is some(slot) and slot.rivals.size >= 100)
+}
+
 pub fn State.receive(edit self, record: Record, now: Moment) -> Reply {
   spec place = (record.session, record.position)
 
@@ -90,16 +102,33 @@ pub fn State.receive(edit self, record: Record, now: Moment) -> Reply {
     result is :over_quota and @slots.row(place) is none
   }
 
-  // A record for an empty position is refused only if its session is full.
-  claim if (old @slots).row(place) is none {
-    (result is :over_quota)
-      == ((old @sessions).row(record.session) is some(so_far) and so_far.is_full())
+  // **Refusals.** Only a new record is refused, and only if its session or its position is full.
+  spec is_new = not (old self).has_saved(record)
+  claim result is :accepted | :duplicate | :overlap | :over_quota
+  claim (result is :over_quota) == (is_new and (old self).lacks_room_for(record))
+
+  // **Nothing is lost.** Any other record is saved, as the part that counts or as a rival. What was
+  // saved before stays saved, and nothing else is added.
+  claim every other: Record {
+    @has_saved(other)
+      == ((old self).has_saved(other) or (other == record and result is not :over_quota))
   }
 
-  // **Restarts.** A record touches no session that was opened in another boot, or by another
-  // gateway.
+  // A new part or rival leaves its session open for a report, and starts its wait afresh. A
+  // repeated or refused record changes nothing.
+  claim if is_new and result is not :over_quota {
+    @sessions.row(record.session) is some(open)
+      and open.status is not :closed
+      and open.heard_at == now
+  } else {
+    identical(self, old self)
+  }
+
+  // **Restarts.** A record touches no session with another opening gateway, boot or number.
   claim every id: SessionId {
-    if id.boot != record.session.boot or id.gateway != record.session.gateway {
+    if id.gateway != record.session.gateway
+        or id.boot != record.session.boot
+        or id.number != record.session.number {
       @sessions.row(id) == (old @sessions).row(id) and every position: Position {
         @slots.row((id, position)) == (old @slots).row((id, position))
       }
