@@ -164,9 +164,44 @@ pub fn State.receive(edit self, record: Record, now: Moment) -> Reply {
 
 // ## Closing
 
+type Slots = store.Table<(SessionId, Position), Slot, store.OnDisk>
+
+// Whether these are all of the session's saved slots, in order and each once, and no other's.
+spec fn are_pieces_of(pieces: [Piece], id: SessionId, slots: Slots) -> Bool {
+  is_in_order = every i in 1..pieces.size { pieces[i - 1].position < pieces[i].position }
+  are_saved = every piece in pieces {
+    slots.row((id, piece.position)) is some(slot)
+      and slot.accepted == piece.accepted
+      and slot.rivals == piece.rivals
+  }
+
+  has_all = every position: Position {
+    if slots.row((id, position)) is not none {
+      any piece in pieces { piece.position == position }
+    }
+  }
+
+  is_in_order and are_saved and has_all
+}
+
+spec fn is_usage_of(usage: Usage, id: SessionId, slots: Slots) -> Bool {
+  opaque
+  any pieces: List<Piece> {
+    are_pieces_of(pieces, id, slots) and usage.accounts_for(pieces)
+  }
+}
+
 // Closes some of the sessions that are ready, or that have been silent for `wait` if there is one.
 // Returns how many it closed, which is 0 only if none were due.
 pub fn State.close_due(edit self, now: Moment, wait: Duration?) -> Int {
+  // **Reports.** Each one is made of all that's saved for its session, and nothing else.
+  claim @report_count == old @report_count + result and identical(@slots, old @slots)
+  claim every number: Int {
+    if old @report_count < number <= @report_count {
+      @reports.row(number) is some(report) and is_usage_of(report.usage, report.session, @slots)
+    }
+  }
+
   var due = @sessions.all_by(it => it.ready).limit(sessions_per_sweep).keys()
   if wait is some(silence) {
     abandoned = @sessions.all_by(it => it.waiting).through(now - silence)
@@ -184,8 +219,14 @@ pub fn State.close_due(edit self, now: Moment, wait: Duration?) -> Int {
 
 // Publishes a report of a session, and returns its number of records.
 fn State.close(edit self, id: SessionId, now: Moment) -> Int {
+  claim @report_count == old @report_count + 1 and identical(@slots, old @slots)
+  claim @reports.differs_only_at(old @reports, @report_count)
+  claim @reports.row(@report_count) is some(report)
+    and report.session == id
+    and is_usage_of(report.usage, id, @slots)
+
   var progress = @sessions.get(id) else panic("the index has only sessions that exist")
-  usage = stitch.stitch(@pieces_of(id))
+  usage = @usage_of(id)
   earlier = progress.latest_report
   progress.close(usage.up, usage.down)
 
@@ -204,9 +245,25 @@ fn State.close(edit self, id: SessionId, now: Moment) -> Int {
   progress.record_count()
 }
 
+fn State.usage_of(self, id: SessionId) -> Usage {
+  claim is_usage_of(result, id, @slots)
+
+  stitch.stitch(@pieces_of(id))
+}
+
 fn State.pieces_of(self, id: SessionId) -> List<Piece> {
-  @slots.all().under(id).map(row => {
-    slot = row.value()
-    Piece { position: row.key().1, accepted: slot.accepted, rivals: slot.rivals }
-  })
+  claim are_pieces_of(result, id, @slots)
+
+  rows = @slots.all().under(id).to_list()
+  prove every row in rows { row.0.0 == id }
+  prove every row in rows { identical(@slots.row(row.0), some(row.1)) }
+  prove every i in 1..rows.size { rows[i - 1].0 < rows[i].0 }
+  prove every i in 1..rows.size { rows[i - 1].0.1 < rows[i].0.1 }
+  prove every position: Position {
+    if @slots.row((id, position)) is not none {
+      any row in rows { row.0 == (id, position) }
+    }
+  }
+
+  rows.map(((key, slot)) => Piece { position: key.1, accepted: slot.accepted, rivals: slot.rivals })
 }

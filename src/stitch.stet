@@ -78,21 +78,36 @@ spec fn lists_gaps(gaps: [Gap], pieces: [Piece]) -> Bool {
     }
 }
 
+// All that a reader relies on in the usage of a session that has these pieces.
+pub spec fn Usage.accounts_for(self, pieces: [Piece]) -> Bool {
+  opaque
+
+  // **Bytes.** A session's bytes are the sum of its accepted parts, and so are its portions' bytes.
+  adds_up = @up == pieces.sum(piece => piece.accepted.up)
+    and @down == pieces.sum(piece => piece.accepted.down)
+    and @portions.sum(portion => portion.up) == @up
+    and @portions.sum(portion => portion.down) == @down
+
+  // **Completeness.** It's complete exactly when it has a beginning, an end and no gaps.
+  has_right_verdict = @is_complete == is_whole(pieces) and @is_complete == @gaps.is_empty()
+
+  // **Gaps.** Each place where something is missing is listed, and no other place is.
+  names_gaps = lists_gaps(@gaps, pieces)
+
+  // **Overlaps.** It lists each position that has a rival, and no others.
+  names_overlaps = (every piece in pieces { @overlaps.has(piece) == (piece.rivals.size > 0) })
+    and every overlap in @overlaps { pieces.has(overlap) }
+
+  adds_up and has_right_verdict and names_gaps and names_overlaps
+}
+
 // ## Stitching
 
 pub fn stitch(pieces: [Piece]) -> Usage {
   require 0 < pieces.size <= max_records_per_session
   require every i in 1..pieces.size { pieces[i - 1].position < pieces[i].position }
 
-  // **Bytes.** A session's bytes are the sum of its accepted parts, and so are its portions' bytes.
-  claim result.up == pieces.sum(piece => piece.accepted.up)
-  claim result.down == pieces.sum(piece => piece.accepted.down)
-  claim result.portions.sum(portion => portion.up) == result.up
-  claim result.portions.sum(portion => portion.down) == result.down
-
-  // **Completeness.** It's complete exactly when it has a beginning, an end and no gaps.
-  claim result.is_complete == is_whole(pieces)
-  claim result.is_complete == result.gaps.is_empty()
+  claim result.accounts_for(pieces)
 
   // Nobody is told that a session is complete while a record is absent, or after it has ended
   // early.
@@ -103,13 +118,6 @@ pub fn stitch(pieces: [Piece]) -> Usage {
   claim if result.is_complete {
     every i in 0..pieces.size - 1 { pieces[i].accepted.reason is not (:released | :dropped) }
   }
-
-  // **Gaps.** Each place where something is missing is listed, and no other place is.
-  claim lists_gaps(result.gaps, pieces)
-
-  // **Overlaps.** It lists each position that has a rival, and no others.
-  claim every piece in pieces { result.overlaps.has(piece) == (piece.rivals.size > 0) }
-  claim every overlap in result.overlaps { pieces.has(overlap) }
 
   gaps = find_gaps(pieces)
   Usage {
