@@ -28,6 +28,15 @@ pub fn Progress.record_count(self) -> Int { @part_count + @rival_count }
 
 pub fn Progress.is_full(self) -> Bool { @record_count() >= max_records_per_session }
 
+// Whether it's time to close the session. With no `wait`, none is abandoned.
+pub fn Progress.is_due(self, now: Moment, wait: Duration?) -> Bool {
+  match @status {
+    :waiting => wait is some(silence) and now - @heard_at >= silence
+    :ready => true
+    :closed => false
+  }
+}
+
 // Notes a part that was accepted for a position that had none.
 pub fn Progress.add_part(edit self, position: Position, reason: Reason, now: Moment) {
   // New usage always opens the session again, and starts its wait afresh.

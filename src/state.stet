@@ -191,6 +191,12 @@ spec fn is_usage_of(usage: Usage, id: SessionId, slots: Slots) -> Bool {
   }
 }
 
+spec fn State.may_close(self, id: SessionId, now: Moment, wait: Duration?) -> Bool {
+  progress = @sessions.row(id) else return false
+  has_waited = wait is some(silence) and now - progress.heard_at >= silence
+  progress.status is :ready or (progress.status is :waiting and has_waited)
+}
+
 // Closes some of the sessions that are ready, or that have been silent for `wait` if there is one.
 // Returns how many it closed, which is 0 only if none were due.
 pub fn State.close_due(edit self, now: Moment, wait: Duration?) -> Int {
@@ -202,6 +208,18 @@ pub fn State.close_due(edit self, now: Moment, wait: Duration?) -> Int {
     }
   }
 
+  // **Waiting.** A session is only reported if it's ready, or has been silent for the whole wait.
+  claim every number: Int {
+    if old @report_count < number <= @report_count {
+      @reports.row(number) is some(report) and (old self).may_close(report.session, now, wait)
+    }
+  }
+
+  claim every id: SessionId {
+    @sessions.row(id) == (old @sessions).row(id)
+      or ((old self).may_close(id, now, wait) and @sessions.row(id)?.status == :closed)
+  }
+
   var due = @sessions.all_by(it => it.ready).limit(sessions_per_sweep).keys()
   if wait is some(silence) {
     abandoned = @sessions.all_by(it => it.waiting).through(now - silence)
@@ -211,21 +229,26 @@ pub fn State.close_due(edit self, now: Moment, wait: Duration?) -> Int {
   var records_read = 0
   for done, id in due {
     if records_read >= records_per_sweep { return done }
-    records_read += @close(id, now)
+    records_read += @close(id, now, wait)
   }
 
   due.size
 }
 
 // Publishes a report of a session, and returns its number of records.
-fn State.close(edit self, id: SessionId, now: Moment) -> Int {
+fn State.close(edit self, id: SessionId, now: Moment, wait: Duration?) -> Int {
   claim @report_count == old @report_count + 1 and identical(@slots, old @slots)
   claim @reports.differs_only_at(old @reports, @report_count)
   claim @reports.row(@report_count) is some(report)
     and report.session == id
     and is_usage_of(report.usage, id, @slots)
+  claim (old self).may_close(id, now, wait)
+  claim @sessions.differs_only_at(old @sessions, id) and @sessions.row(id)?.status == :closed
 
+  // A proof doesn't know which rows an index on disk has, so that's checked here.
   var progress = @sessions.get(id) else panic("the index has only sessions that exist")
+  if not progress.is_due(now, wait) { panic("the index gives only sessions that are due") }
+
   usage = @usage_of(id)
   earlier = progress.latest_report
   progress.close(usage.up, usage.down)

@@ -39,6 +39,22 @@ test "the wait runs from a session's latest new record, and a repeat doesn't ext
   expect state.sweep(199).map(summary) == ["revision 1 incomplete 3 +3"]
 }
 
+test "a wait of any length is kept to the microsecond" {
+  silence = each(1us, 1500us, 1h)
+  var state = State {}
+  _ = state.receive_all([at(1, part(1, 1, :time_limit))], 50)
+  expect state.close_due(second(50) + silence - 1us, silence) == 0
+  expect state.close_due(second(50) + silence, silence) == 1
+}
+
+test "no session is abandoned by a clock that's set back, or if the wait is endless" {
+  var state = State {}
+  _ = state.receive_all([at(1, part(1, 1, :time_limit))], 1_000)
+  expect state.sweep(0).is_empty()
+  expect state.close_due(second(2_000_000_000), Duration.from_seconds(Int.max_value())) == 0
+  expect state.close_due(second(2_000_000_000), none) == 0
+}
+
 test "a late record makes a new revision, which adds only its own bytes" {
   var state = State {}
   _ = state.receive_all([at(1, part(1, 1, :time_limit))], 0)
@@ -77,6 +93,16 @@ test "a sweep does a limited amount of work, and later ones do the rest" {
   }
 
   expect [0, 1, 2].map(_ => state.close_due(second(0), none)) == [sessions_per_sweep, 1, 0]
+}
+
+test "a sweep stops after a large session, and the next one goes on" {
+  var state = State {}
+  _ = state.receive_all(
+    List.filled_by(records_per_sweep, i => at(i + 1, part(1, 1, :time_limit))),
+    0,
+  )
+  _ = state.receive_all([at(1, part(1, 1, :time_limit), of: SessionId { ..session, number: 8 })], 1)
+  expect [0, 1, 2].map(_ => state.close_due(second(101), wait)) == [1, 1, 0]
 }
 
 // Returns whether the rules allow this edit to a State with one closed session.
