@@ -47,13 +47,7 @@ fn read_batch(edit connection: listener.Connection) -> List<Record?> {
 }
 
 fn save(records: [Record?]) -> List<Reply> {
-  database.change(rules.no_caller(), (state, tx) => {
-    records.map(decoded => if decoded is some(record) {
-      state.receive(record, tx.now)
-    } else {
-      :invalid
-    })
-  })
+  database.change(rules.no_caller(), (state, tx) => state.receive_batch(records, tx.now))
 }
 
 // A gateway sends again whatever got no reply, so it needn't be told why a connection ended.

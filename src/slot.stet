@@ -10,6 +10,11 @@ pub Slot is store.Row
 
 pub fn Slot.new(accepted: Part) -> Slot { Slot { accepted } }
 
+// Whether its rivals begin with all of the earlier slot's.
+pub fn Slot.has_rivals_of(self, earlier: Slot) -> Bool {
+  earlier.rivals.size <= @rivals.size and every i, rival in earlier.rivals { @rivals[i] == rival }
+}
+
 pub type Offer = duplicate | new_rival | known_rival | too_many_rivals
 
 // Takes another part for this position.

@@ -57,19 +57,39 @@ pub const database = saved_state.Database<State>.new()
 pub fn State.new() -> State { State {} }
 
 pub State is saved_state.Stored {
-  // This runs after every change, and nothing is saved if a rule is broken.
+  // These are proved of every change. They also run after each, and nothing is saved if one is
+  // broken.
   fn rules(before: State, after: State, edit tx: saved_state.Tx) {
     parts_are_kept = after.slots.all_changes(
       before.slots,
       (_, earlier, later) => earlier is none or earlier?.accepted == later?.accepted,
     )
-    tx.guard_rule("an accepted part is never changed or removed", parts_are_kept)
+    kept_parts = tx.keeps_rule("an accepted part is never changed or removed", parts_are_kept)
+    proved require kept_parts
+
+    rivals_are_kept = after.slots.all_changes(before.slots, (_, earlier, later) => {
+      held = earlier else return true
+      later is some(slot) and slot.has_rivals_of(held)
+    })
+
+    kept_rivals = tx.keeps_rule("a rival is never changed or removed", rivals_are_kept)
+    proved require kept_rivals
 
     reports_are_appended = after.reports.all_changes(
       before.reports,
       (number, _, _) => before.report_count < number <= after.report_count,
     )
-    tx.guard_rule("a report is never changed, or put before a published one", reports_are_appended)
+    kept_reports = tx.keeps_rule(
+      "a report is never changed, or put before a published one",
+      reports_are_appended,
+    )
+    proved require kept_reports
+
+    new_numbers = i128(after.report_count) - i128(before.report_count)
+    numbers_run_on =
+      new_numbers >= 0 and after.reports.total_change(before.reports, _ => 1) == new_numbers
+    kept_numbers = tx.keeps_rule("report numbers never skip or go back", numbers_run_on)
+    proved require kept_numbers
   }
 }
 
@@ -85,6 +105,39 @@ spec fn State.lacks_room_for(self, record: Record) -> Bool {
   (@sessions.row(record.session) is some(so_far)
       and so_far.part_count + so_far.rival_count >= 100_000)
     or (@slots.row((record.session, record.position)) is some(slot) and slot.rivals.size >= 100)
+}
+
+// Whether each accepted part and rival that was saved in `earlier` is still in its place.
+spec fn State.keeps_slots_of(self, earlier: State) -> Bool {
+  every place: (SessionId, Position) {
+    if earlier.slots.row(place) is some(held) {
+      @slots.row(place) is some(slot)
+        and slot.accepted == held.accepted
+        and held.rivals.is_prefix_of(slot.rivals)
+    }
+  }
+}
+
+// Returns the reply to each of these records, of which an invalid one is none.
+pub fn State.receive_batch(edit self, records: [Record?], now: Moment) -> List<Reply> {
+  // Each record has its own reply, and those that are acknowledged are saved when the batch ends.
+  claim result.size == records.size and every i, reply in result { @bears_out(reply, records[i]) }
+  claim @keeps_slots_of(old self)
+
+  var replies = List<Reply>()
+  for done, decoded in records {
+    invariant replies.size == done and every i, reply in replies { @bears_out(reply, records[i]) }
+    invariant @keeps_slots_of(old self)
+
+    replies.push(if decoded is some(record) { @receive(record, now) } else { :invalid })
+  }
+
+  replies
+}
+
+spec fn State.bears_out(self, reply: Reply, decoded: Record?) -> Bool {
+  record = decoded else return reply is :invalid
+  reply is :over_quota or (reply is :accepted | :duplicate | :overlap and @has_saved(record))
 }
 
 pub fn State.receive(edit self, record: Record, now: Moment) -> Reply {
@@ -135,7 +188,7 @@ pub fn State.receive(edit self, record: Record, now: Moment) -> Reply {
     }
   }
 
-  claim @slots.differs_only_at(old @slots, place)
+  claim @slots.differs_only_at(old @slots, place) and @keeps_slots_of(old self)
 
   key = (record.session, record.position)
   var progress = @sessions.get(record.session) else Progress(now)
@@ -202,9 +255,12 @@ spec fn State.may_close(self, id: SessionId, now: Moment, wait: Duration?) -> Bo
 pub fn State.close_due(edit self, now: Moment, wait: Duration?) -> Int {
   // **Reports.** Each one is made of all that's saved for its session, and nothing else.
   claim @report_count == old @report_count + result and identical(@slots, old @slots)
+  claim result >= 0 and @reports.sum_change(old @reports, _ => 1) == result
   claim every number: Int {
     if old @report_count < number <= @report_count {
       @reports.row(number) is some(report) and is_usage_of(report.usage, report.session, @slots)
+    } else {
+      identical(@reports.row(number), (old @reports).row(number))
     }
   }
 

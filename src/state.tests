@@ -105,10 +105,10 @@ test "a sweep stops after a large session, and the next one goes on" {
   expect [0, 1, 2].map(_ => state.close_due(second(101), wait)) == [1, 1, 0]
 }
 
-// Returns whether the rules allow this edit to a State with one closed session.
+// Returns whether the rules allow this edit to a State with one closed session, which has a rival.
 fn is_allowed(make_edit: fn(edit State)) -> Bool {
   var before = State {}
-  _ = before.receive_all([at(1, part(1, 1, :released))], 0)
+  _ = before.receive_all([at(1, part(1, 1, :released)), at(1, part(1, 9, :released))], 0)
   _ = before.sweep(0)
 
   var after = copy before, tx = saved_state.fake_tx("", Moment.epoch())
@@ -124,5 +124,27 @@ test "the store refuses to change an accepted part or a published report" {
   expect not is_allowed(state => state.reports.remove(1))
   expect not is_allowed(state => {
     _ = state.reports.update(1, it => { it.added_up = 0 })
+  })
+}
+
+test "the store refuses to drop or replace a rival" {
+  var slot = Slot(part(1, 1, :released))
+  expect not is_allowed(state => state.slots.put((session, 1), slot))
+  _ = slot.offer(part(1, 8, :released))
+  expect not is_allowed(state => state.slots.put((session, 1), slot))
+}
+
+test "the store refuses to skip a report's number, or to take one back" {
+  expect is_allowed(state => {
+    _ = state.receive_all([at(2, part(1, 2, :released))], 0)
+    expect state.sweep(100).size == 1
+  })
+
+  expect not is_allowed(state => { state.report_count -= 1 })
+  expect not is_allowed(state => { state.report_count += 1 })
+  expect not is_allowed(state => {
+    state.report_count += 1
+    _ = state.receive_all([at(2, part(1, 2, :released))], 0)
+    _ = state.sweep(100)
   })
 }
