@@ -5,3 +5,4 @@ limits src/main.stet
   may edit $--data, data
   may read $BACKUP_SENT
   may connect to $--to
+  nobody may use saved_state.Tx.skip_proof

@@ -1,8 +1,10 @@
 // The stored data, and the rules that every change to it has to follow.
+part validity
+
 import json { Json }
 import server/saved_state
 import server/store
-import ./progress { Progress }
+import ./progress { Progress, Reported }
 import ./record { Position, Record, SessionId }
 import ./slot { Slot }
 import ./stitch { Piece, Usage }
@@ -90,6 +92,11 @@ pub State is saved_state.Stored {
       new_numbers >= 0 and after.reports.total_change(before.reports, _ => 1) == new_numbers
     kept_numbers = tx.keeps_rule("report numbers never skip or go back", numbers_run_on)
     proved require kept_numbers
+
+    // This one is only proved. The tests that break a rule on purpose skip it.
+    if not tx.skips_proof {
+      proved require if before.is_valid() { after.is_valid() }
+    }
   }
 }
 
@@ -123,11 +130,13 @@ pub fn State.receive_batch(edit self, records: [Record?], now: Moment) -> List<R
   // Each record has its own reply, and those that are acknowledged are saved when the batch ends.
   claim result.size == records.size and every i, reply in result { @bears_out(reply, records[i]) }
   claim @keeps_slots_of(old self)
+  claim if (old self).is_valid() { @is_valid() }
 
   var replies = List<Reply>()
   for done, decoded in records {
     invariant replies.size == done and every i, reply in replies { @bears_out(reply, records[i]) }
     invariant @keeps_slots_of(old self)
+    invariant if (old self).is_valid() { @is_valid() }
 
     replies.push(if decoded is some(record) { @receive(record, now) } else { :invalid })
   }
@@ -189,6 +198,7 @@ pub fn State.receive(edit self, record: Record, now: Moment) -> Reply {
   }
 
   claim @slots.differs_only_at(old @slots, place) and @keeps_slots_of(old self)
+  claim if (old self).is_valid() { @is_valid() }
 
   key = (record.session, record.position)
   var progress = @sessions.get(record.session) else Progress(now)
@@ -276,6 +286,8 @@ pub fn State.close_due(edit self, now: Moment, wait: Duration?) -> Int {
       or ((old self).may_close(id, now, wait) and @sessions.row(id)?.status == :closed)
   }
 
+  claim if (old self).is_valid() { @is_valid() }
+
   var due = @sessions.all_by(it => it.ready).limit(sessions_per_sweep).keys()
   if wait is some(silence) {
     abandoned = @sessions.all_by(it => it.waiting).through(now - silence)
@@ -284,6 +296,8 @@ pub fn State.close_due(edit self, now: Moment, wait: Duration?) -> Int {
 
   var records_read = 0
   for done, id in due {
+    invariant if (old self).is_valid() { @is_valid() }
+
     if records_read >= records_per_sweep { return done }
     records_read += @close(id, now, wait)
   }
@@ -300,6 +314,7 @@ fn State.close(edit self, id: SessionId, now: Moment, wait: Duration?) -> Int {
     and is_usage_of(report.usage, id, @slots)
   claim (old self).may_close(id, now, wait)
   claim @sessions.differs_only_at(old @sessions, id) and @sessions.row(id)?.status == :closed
+  claim if (old self).is_valid() { @is_valid() }
 
   // A proof doesn't know which rows an index on disk has, so that's checked here.
   var progress = @sessions.get(id) else panic("the index has only sessions that exist")

@@ -1,0 +1,72 @@
+// How the tables agree with each other. It's true of a new store, and `State.rules` has every
+// change prove that it stays true. None of this runs.
+part of state
+
+spec fn State.is_valid(self) -> Bool { @numbers_reports() and @adds_up() }
+
+pub proof fn new_state_is_valid() { claim State {}.is_valid() }
+
+// ## Numbers
+
+// There's a report for each number from 1 to `report_count`, and for no other.
+pub spec fn State.numbers_reports(self) -> Bool {
+  @report_count >= 0 and every number: Int {
+    (@reports.row(number) is not none) == (1 <= number <= @report_count)
+      and (@report_sizes.row(number) is not none) == (1 <= number <= @report_count)
+  }
+}
+
+// ## Added bytes
+
+// Whether this is the last report of its session.
+spec fn State.is_latest(self, number: Int, id: SessionId) -> Bool {
+  every later: Int { later <= number or @reports.row(later)?.session != id }
+}
+
+spec fn State.revision_count(self, id: SessionId) -> Int {
+  @reports.sum(report => if report.session == id { 1 } else { 0 })
+}
+
+spec fn State.total_added_up(self, id: SessionId) -> Int {
+  @reports.sum(report => if report.session == id { report.added_up } else { 0 })
+}
+
+spec fn State.total_added_down(self, id: SessionId) -> Int {
+  @reports.sum(report => if report.session == id { report.added_down } else { 0 })
+}
+
+spec fn State.reported(self, id: SessionId) -> Reported {
+  @sessions.row(id)?.latest_report else Reported { revision: 0, up: 0, down: 0 }
+}
+
+spec fn State.remembers_totals(self, id: SessionId) -> Bool {
+  @reported(id).revision == @revision_count(id)
+    and @reported(id).up == @total_added_up(id)
+    and @reported(id).down == @total_added_down(id)
+}
+
+spec fn State.remembers_latest(self, number: Int) -> Bool {
+  report = @reports.row(number) else return true
+  reported = @reported(report.session)
+  not @is_latest(number, report.session)
+    or (reported.revision == report.revision
+      and reported.up == report.usage.up
+      and reported.down == report.usage.down)
+}
+
+// What a session remembers having reported is both its latest report and the sum of them all.
+spec fn State.adds_up(self) -> Bool {
+  (every id: SessionId { @remembers_totals(id) })
+    and every number: Int { @remembers_latest(number) }
+}
+
+// A reader who adds up a session's reports gets the same bytes as one who keeps just the latest.
+pub proof fn added_bytes_make_the_latest_usage(state: State, number: Int) {
+  require state.is_valid()
+
+  claim if state.reports.row(number) is some(report) and state.is_latest(number, report.session) {
+    state.total_added_up(report.session) == report.usage.up
+      and state.total_added_down(report.session) == report.usage.down
+      and state.revision_count(report.session) == report.revision
+  }
+}
