@@ -2,7 +2,9 @@
 // change prove that it stays true. None of this runs.
 part of state
 
-spec fn State.is_valid(self) -> Bool { @numbers_reports() and @adds_up() }
+spec fn State.is_valid(self) -> Bool {
+  @numbers_reports() and @adds_up() and @leaves_nothing_unreported()
+}
 
 pub proof fn new_state_is_valid() { claim State {}.is_valid() }
 
@@ -68,5 +70,41 @@ pub proof fn added_bytes_make_the_latest_usage(state: State, number: Int) {
     state.total_added_up(report.session) == report.usage.up
       and state.total_added_down(report.session) == report.usage.down
       and state.revision_count(report.session) == report.revision
+  }
+}
+
+// ## Nothing is left unreported
+
+spec fn State.tracks_saved_sessions(self) -> Bool {
+  every place: (SessionId, Position) {
+    @slots.row(place) is none or @sessions.row(place.0) is not none
+  }
+}
+
+spec fn State.is_closed(self, id: SessionId) -> Bool { @sessions.row(id)?.status == :closed }
+
+spec fn State.is_current_if_closed(self, number: Int) -> Bool {
+  report = @reports.row(number) else return true
+  id = report.session
+  not (@is_closed(id) and @is_latest(number, id)) or is_usage_of(report.usage, id, @slots)
+}
+
+// A saved record's session is either still open, or has a latest report that accounts for all of
+// its records.
+spec fn State.leaves_nothing_unreported(self) -> Bool {
+  @tracks_saved_sessions()
+    and (every id: SessionId {
+      @reported(id).revision >= if @is_closed(id) { 1 } else { 0 }
+    })
+    and every number: Int { @is_current_if_closed(number) }
+}
+
+// A record of one session doesn't put another's report out of date.
+proof fn usage_ignores_other_sessions(usage: Usage, id: SessionId, before: Slots, after: Slots) {
+  about is_usage_of(usage, id, before), is_usage_of(usage, id, after)
+  claim if is_usage_of(usage, id, before) and every position: Position {
+    identical(after.row((id, position)), before.row((id, position)))
+  } {
+    is_usage_of(usage, id, after)
   }
 }
