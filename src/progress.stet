@@ -24,6 +24,10 @@ pub data Reported { revision: Int = 0, up: Int = 0, down: Int = 0 }
 
 pub fn Progress.new(now: Moment) -> Progress { Progress { heard_at: now } }
 
+// These let validity.stet compare the private fields with the saved parts.
+pub spec fn Progress.highest_position(self) -> Int { @last_position }
+pub spec fn Progress.earliest_end(self) -> Position? { @first_end }
+
 pub fn Progress.record_count(self) -> Int { @part_count + @rival_count }
 
 pub fn Progress.is_full(self) -> Bool { @record_count() >= max_records_per_session }

@@ -222,6 +222,14 @@ pub fn State.receive(edit self, record: Record, now: Moment) -> Reply {
 
   @slots.put(key, slot)
   @sessions.put(record.session, progress)
+  prove if (old self).is_valid() { @counts_parts() } by {
+    spec last = (old @sessions).row(record.session)?.highest_position() else 0
+    count_past_the_last(old @slots, record.session, last, progress.highest_position())
+    count_after_put(old @slots, @slots, place, record.session, progress.highest_position())
+    prove describes(progress, record.session, @slots)
+    progress_ignores_other_sessions(old @slots, @slots, place)
+  }
+
   reply
 }
 
@@ -254,10 +262,24 @@ spec fn is_usage_of(usage: Usage, id: SessionId, slots: Slots) -> Bool {
   }
 }
 
+// Whether the session has a part for every position up to one that ends it, and none after that.
+spec fn has_all_records(id: SessionId, slots: Slots) -> Bool {
+  opaque
+  any end: Position {
+    ends_at(slots, id, end)
+      and every position: Position { (slots.row((id, position)) is not none) == (position <= end) }
+  }
+}
+
+spec fn State.has_waited(self, id: SessionId, now: Moment, wait: Duration?) -> Bool {
+  @sessions.row(id) is some(progress)
+    and wait is some(silence)
+    and now - progress.heard_at >= silence
+}
+
 spec fn State.may_close(self, id: SessionId, now: Moment, wait: Duration?) -> Bool {
   progress = @sessions.row(id) else return false
-  has_waited = wait is some(silence) and now - progress.heard_at >= silence
-  progress.status is :ready or (progress.status is :waiting and has_waited)
+  progress.status is :ready or (progress.status is :waiting and @has_waited(id, now, wait))
 }
 
 // Closes some of the sessions that are ready, or that have been silent for `wait` if there is one.
@@ -278,6 +300,15 @@ pub fn State.close_due(edit self, now: Moment, wait: Duration?) -> Int {
   claim every number: Int {
     if old @report_count < number <= @report_count {
       @reports.row(number) is some(report) and (old self).may_close(report.session, now, wait)
+    }
+  }
+
+  // No session is cut short while a missing record may still be on its way.
+  claim if (old self).is_valid() {
+    every number: Int {
+      if number > old @report_count and @reports.row(number) is some(report) {
+        has_all_records(report.session, @slots) or (old self).has_waited(report.session, now, wait)
+      }
     }
   }
 

@@ -3,7 +3,7 @@
 part of state
 
 spec fn State.is_valid(self) -> Bool {
-  @numbers_reports() and @adds_up() and @leaves_nothing_unreported()
+  @numbers_reports() and @adds_up() and @leaves_nothing_unreported() and @counts_parts()
 }
 
 pub proof fn new_state_is_valid() { claim State {}.is_valid() }
@@ -106,5 +106,110 @@ proof fn usage_ignores_other_sessions(usage: Usage, id: SessionId, before: Slots
     identical(after.row((id, position)), before.row((id, position)))
   } {
     is_usage_of(usage, id, after)
+  }
+}
+
+// ## Ready sessions
+
+spec fn has_part(slots: Slots, id: SessionId, number: Int) -> Bool {
+  Position.of(number) is some(position) and slots.row((id, position)) is not none
+}
+
+// How many of a session's positions up to `last` have a part.
+spec fn parts_through(slots: Slots, id: SessionId, last: Int) -> Int {
+  claim 0 <= result <= max(last, 0)
+
+  if last <= 0 { return 0 }
+  parts_through(slots, id, last - 1) + if has_part(slots, id, last) { 1 } else { 0 }
+}
+
+spec fn ends_at(slots: Slots, id: SessionId, position: Position) -> Bool {
+  slots.row((id, position)) is some(slot) and slot.accepted.reason is :released | :dropped
+}
+
+// Whether a session's progress is true to its saved parts.
+spec fn describes(progress: Progress, id: SessionId, slots: Slots) -> Bool {
+  opaque
+
+  last = progress.highest_position()
+  progress.part_count == parts_through(slots, id, last)
+    and (every position: Position { position <= last or slots.row((id, position)) is none })
+    and (if progress.earliest_end() is some(end) { ends_at(slots, id, end) } else { true })
+    and (progress.status is not :ready
+      or (progress.part_count == last and progress.earliest_end() is some(end) and end == last))
+}
+
+spec fn State.counts_parts(self) -> Bool {
+  every id: SessionId {
+    if @sessions.row(id) is some(progress) { describes(progress, id, @slots) }
+  }
+}
+
+proof fn count_after_put(
+  before: Slots,
+  after: Slots,
+  place: (SessionId, Position),
+  id: SessionId,
+  last: Int,
+) {
+  require after.differs_only_at(before, place), after.row(place) is not none
+
+  spec is_added = id == place.0 and place.1 <= last and before.row(place) is none
+  claim parts_through(after, id, last)
+    == parts_through(before, id, last) + if is_added { 1 } else { 0 }
+
+  if last > 0 { count_after_put(before, after, place, id, last - 1) }
+}
+
+proof fn count_past_the_last(slots: Slots, id: SessionId, last: Int, further: Int) {
+  decreases further - last
+  require last <= further
+  require every position: Position { position <= last or slots.row((id, position)) is none }
+
+  claim parts_through(slots, id, further) == parts_through(slots, id, last)
+
+  if further > last { count_past_the_last(slots, id, last, further - 1) }
+}
+
+proof fn full_count_has_no_hole(slots: Slots, id: SessionId, last: Int) {
+  require parts_through(slots, id, last) == last
+
+  claim every number in 1..=last { has_part(slots, id, number) }
+
+  if last > 0 { full_count_has_no_hole(slots, id, last - 1) }
+}
+
+proof fn ready_session_has_all(progress: Progress, id: SessionId, slots: Slots) {
+  about describes(progress, id, slots), has_all_records(id, slots)
+  claim if describes(progress, id, slots) and progress.status is :ready {
+    has_all_records(id, slots)
+  }
+
+  if describes(progress, id, slots)
+      and progress.status is :ready
+      and progress.earliest_end() is some(end) {
+    full_count_has_no_hole(slots, id, end)
+    prove ends_at(slots, id, end)
+    prove every position: Position {
+      (slots.row((id, position)) is not none) == (position <= end)
+    } by {
+      prove position > end or has_part(slots, id, position)
+    }
+  }
+}
+
+proof fn progress_ignores_other_sessions(
+  before: Slots,
+  after: Slots,
+  place: (SessionId, Position),
+) {
+  require after.differs_only_at(before, place), after.row(place) is not none
+
+  claim every id: SessionId {
+    every progress: Progress {
+      if id != place.0 and describes(progress, id, before) { describes(progress, id, after) }
+    }
+  } by {
+    count_after_put(before, after, place, id, progress.highest_position())
   }
 }
