@@ -57,8 +57,23 @@ fn send_page(edit connection: listener.Connection, after: Int) {
 data Page { after: Int, last: Int, items: Int }
 
 fn plan_page(state: State, after: Int) -> Page {
+  // A page never goes past the last report, and is only empty if the reader has them all.
+  claim result.after == after
+  claim if state.numbers_reports() and 0 <= after <= state.report_count {
+    after <= result.last <= state.report_count
+      and (result.last == after) == (after == state.report_count)
+  }
+
   var page = Page { after, last: after, items: 0 }
   for row in state.report_sizes.all().after(after) {
+    invariant page.last == after
+      or (page.last > after and state.report_sizes.row(page.last) is not none)
+    invariant if page.last == after
+        and state.numbers_reports()
+        and 0 <= after < state.report_count {
+      _rest.rows_left().has(state.report_count)
+    }
+
     page.last = row.key()
     page.items += row.value()
     if page.items >= items_per_page { break }
@@ -67,10 +82,26 @@ fn plan_page(state: State, after: Int) -> Page {
   page
 }
 
+fn reports_on(state: State, page: Page) -> List<(Int, Report)> {
+  // A page has each report in its range once, in order, just as it was published.
+  claim every i in 1..result.size { result[i - 1].0 < result[i].0 }
+  claim every (number, report) in result {
+    page.after < number <= page.last and identical(state.reports.row(number), some(report))
+  }
+
+  claim every number: Int {
+    if page.after < number <= page.last and state.reports.row(number) is not none {
+      any row in result { row.0 == number }
+    }
+  }
+
+  state.reports.all().after(page.after).through(page.last).to_list()
+}
+
 fn write_page(state: State, page: Page) -> Text {
   var text = ""
-  for row in state.reports.all().after(page.after).through(page.last) {
-    text.add(json.encode(NumberedReport { report: row.key(), body: format.Flat(row.value()) }))
+  for (number, report) in take reports_on(state, page) {
+    text.add(json.encode(NumberedReport { report: number, body: format.Flat(report) }))
     text.push('\n')
   }
 
