@@ -2,8 +2,9 @@
 import net
 import server/listener
 import server/rules
+import server/saved_state
 import ./record { Record }
-import ./state { database }
+import ./state { database, State }
 import ./wire { frame_size, Reply }
 
 // Records that have arrived together are saved together, so that they share one wait for the disk.
@@ -17,6 +18,14 @@ pub const options: listener.Options = listener.Options {
 }
 
 pub fn handle_connection(edit connection: listener.Connection) {
+  // Apart from the two errors, a gateway is only sent the replies of a save that has just
+  // succeeded.
+  claim before listener.Connection.send(_, bytes) {
+    bytes == "?"
+      or bytes == "T"
+      or (last save returned replies and bytes == replies.map(reply => reply.code))
+  }
+
   loop {
     connection.mark_idle()  // A shutdown doesn't wait for a connection that is between records.
     records = read_batch(edit connection)
@@ -47,6 +56,10 @@ fn read_batch(edit connection: listener.Connection) -> List<Record?> {
 }
 
 fn save(records: [Record?]) -> List<Reply> {
+  claim if succeeds {
+    last saved_state.Database<State>.change<List<Reply>> returned replies and replies == result
+  }
+
   database.change(rules.no_caller(), (state, tx) => state.receive_batch(records, tx.now))
 }
 
