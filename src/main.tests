@@ -283,3 +283,24 @@ test "whatever fails, an acknowledged record is kept, and every byte is reported
     expect reports.last() is some(latest) and latest.usage.is_complete and latest.usage.up == 3
   })
 }
+
+test "whatever fails, a report that a reader has seen keeps its number and its words" {
+  with_server(() => {
+    whole = part(1, 5, :released)
+    (first, second) = (at(1, whole), at(1, whole, of: SessionId { ..session, number: 6 }))
+    expect send("a", [first]) == "A"
+
+    // A reader keeps asking while the first session is closed and the second arrives.
+    (_, pages) = simulate(
+      () => tasks.all(() => send("b", [second]), () => List.filled_by(12, _ => ask("collect 0\n")))
+    )
+
+    expect send("retry", [second]) is "A" | "D"
+    wait(2s)
+    expect collect_all().map(report => report.session) == [first.session, second.session]
+    published = ask("collect 0\n")
+    for page in pages {
+      if page.starts_with("\{") { expect published.starts_with(page.cut_text("\nend").0) }
+    }
+  })
+}
