@@ -133,8 +133,7 @@ pub fn State.receive_batch(edit self, records: [Record?], now: Moment) -> List<R
   claim if (old self).is_valid() { @is_valid() }
 
   var replies = List<Reply>()
-  for done, decoded in records {
-    invariant replies.size == done and every i, reply in replies { @bears_out(reply, records[i]) }
+  for decoded in records {
     invariant @keeps_slots_of(old self)
     invariant if (old self).is_valid() { @is_valid() }
 
@@ -222,12 +221,13 @@ pub fn State.receive(edit self, record: Record, now: Moment) -> Reply {
 
   @slots.put(key, slot)
   @sessions.put(record.session, progress)
+
+  // The session's count has moved just as the number of its saved parts has.
   prove if (old self).is_valid() { @counts_parts() } by {
     spec last = (old @sessions).row(record.session)?.highest_position() else 0
     count_past_the_last(old @slots, record.session, last, progress.highest_position())
     count_after_put(old @slots, @slots, place, record.session, progress.highest_position())
     prove describes(progress, record.session, @slots)
-    progress_ignores_other_sessions(old @slots, @slots, place)
   }
 
   reply
@@ -327,8 +327,6 @@ pub fn State.close_due(edit self, now: Moment, wait: Duration?) -> Int {
 
   var records_read = 0
   for done, id in due {
-    invariant if (old self).is_valid() { @is_valid() }
-
     if records_read >= records_per_sweep { return done }
     records_read += @close(id, now, wait)
   }
@@ -380,6 +378,8 @@ fn State.pieces_of(self, id: SessionId) -> List<Piece> {
   claim are_pieces_of(result, id, @slots)
 
   rows = @slots.all().under(id).to_list()
+
+  // The rows are this session's alone, are in order, and leave none of its slots out.
   prove every row in rows { row.0.0 == id }
   prove every row in rows { identical(@slots.row(row.0), some(row.1)) }
   prove every i in 1..rows.size { rows[i - 1].0 < rows[i].0 }

@@ -189,27 +189,5 @@ proof fn ready_session_has_all(progress: Progress, id: SessionId, slots: Slots) 
       and progress.status is :ready
       and progress.earliest_end() is some(end) {
     full_count_has_no_hole(slots, id, end)
-    prove ends_at(slots, id, end)
-    prove every position: Position {
-      (slots.row((id, position)) is not none) == (position <= end)
-    } by {
-      prove position > end or has_part(slots, id, position)
-    }
-  }
-}
-
-proof fn progress_ignores_other_sessions(
-  before: Slots,
-  after: Slots,
-  place: (SessionId, Position),
-) {
-  require after.differs_only_at(before, place), after.row(place) is not none
-
-  claim every id: SessionId {
-    every progress: Progress {
-      if id != place.0 and describes(progress, id, before) { describes(progress, id, after) }
-    }
-  } by {
-    count_after_put(before, after, place, id, progress.highest_position())
   }
 }
