@@ -45,7 +45,7 @@ Records may be sent in any order, without waiting. Each gets one byte in reply, 
 | `?` | The marker is missing. The connection closes |
 
 ## For readers
-A session is closed within about a second of having every record up to its end, or else of its wait running out. That publishes a *report*. Reports are numbered from 1, and never change.
+A session is closed within about a second of getting the last record that it lacked up to its end, or else of its wait running out. That publishes a *report*. Reports are numbered from 1, and never change.
 
 Send the line `collect N`, where N is the last report that you have, or 0. The reply is a page of later reports, one on each line, and then `end M`, where M is the N to send next. If M is N, there's nothing new yet. The other replies are `error no_such_report`, and `error bad_request` and `error try_later`, which close the connection. So do five idle minutes.
 
@@ -74,22 +74,38 @@ A portion is an unbroken run of records from one gateway. A gap lies between the
 **A session can be reported more than once.** A new record for a closed session opens it again, and its next report has a higher `revision`, which replaces the earlier ones. So either keep each session's latest `usage`, or add up `added_up` and `added_down`, which count each byte once. Totals can reach 10^18, so read them as 64-bit integers.
 
 ## What's proved
-Given a session's accepted parts (src/stitch.stet):
-- Its bytes are their sum, and its portions add up to the same.
-- It's called complete exactly when it has a beginning, an end and no gaps, including at handovers.
-- Each place where something is missing is listed as a gap, and no other place is. The overlaps are just the positions that have rivals.
-
-When a record arrives (src/state.stet and src/wire.stet):
-- It's accepted exactly when its position is empty and its session isn't full. A repeat of an accepted record is a duplicate, and no record displaces one.
-- It changes no session from another boot or another opening gateway, so a reused number can't touch the older session.
+When a record arrives (src/state.stet, src/gateways.stet and src/wire.stet):
+- It's accepted exactly when its position is empty and its session isn't full. A repeat of an accepted record is a duplicate, and no record displaces one. Only a new record gets `Q`, and only at the limits above. Counting a session's rivals toward its limit is only tested.
+- A record that's answered `A`, `D` or `O` is saved. A new part or rival leaves its session open and starts its wait afresh, and a repeated or refused record changes nothing.
+- It changes no session with another opening gateway, boot or number, so a reused number can't touch the older session.
+- Apart from `T` and `?`, the replies that a connection sends are those of its latest change to the store, and only once that has succeeded.
 - A record that was encoded is decoded unchanged.
 
-These proofs assume that the store's tables work as documented. Two more rules are checked on every change, which isn't saved if it breaks one: an accepted part is never changed or removed, and nor is a published report.
+A report is made of all the records that are saved for its session when it's closed, and no other's (src/state.stet and src/stitch.stet):
+- Its bytes are the sum of the accepted parts, and its portions add up to the same.
+- It's called complete exactly when it has a beginning, an end and no gaps, including at handovers.
+- Each place where something is missing is listed as a gap, and no other place is. The overlaps are just the positions that have rivals, with all of those.
+
+Every change to the store keeps these rules, including a change that's added later (`State.rules`). They're also checked as the collector runs, and a change that broke one wouldn't be saved:
+- No accepted part, rival or published report is changed or removed.
+- Report numbers never skip or go back.
+
+These hold of a new store, and every change keeps them true (src/validity.stet). Nothing checks them as the collector runs, so they aren't proved of data that an earlier version saved:
+- A session's `added_up` and `added_down` add up to its latest usage, and its latest `revision` is the number of its reports.
+- Each saved record's session is either still open, or has a latest report that accounts for all of its records.
+- A session is marked to be closed without waiting only if it has every position up to an end, and none after that.
+- Reports are numbered from 1, with none missing. A page (src/readers.stet) has each one in its range once and in order, and is empty only if the reader has them all.
+
+These proofs assume that the store works as documented, both in its tables and in saving a change before it says so.
+
+## What's checked as it runs
+A session is closed only if it's marked as above, or has had nothing new for the whole wait. A proof can't see into the index that finds such sessions, so this is checked each time that one is closed. It's proved that a sweep publishes nothing that fails the check.
 
 ## What's only tested
-- Fetching a session's parts to stitch them, when it's closed, its revisions and their added bytes. These are compared with a plain model, in src/model.tests.
-- Each gap's kind, where portions are divided, the JSON, paging and the simulator.
-- That acknowledged records and published reports survive crashes, power failures and a full disk, and that gateways can send at the same time (src/main.tests).
+- That a session does get closed once it's due, each gap's kind, where portions are divided, and the order of a report's lists. Every reply and report, and its time, is compared with a plain model's in src/model.tests.
+- That sweeps are given the right time and `--wait`, the minute of grace after a start, and that steady traffic doesn't keep a silent session open (src/main.tests).
+- Cutting a stream into frames and refusing invalid ones, reading a request, writing a page's JSON and its `end` line, and the simulator.
+- That acknowledged records and published reports survive crashes, power failures and a full disk, and that gateways and readers can act at the same time (src/main.tests).
 - The largest sessions, through the built program (test/largest.py). Their reports are up to 22 MB, and collecting one needs about 500 MB of memory to be allowed.
 
 On four cores, the collector took 2 million records from eight simulated gateways in 54 seconds, using 110 MB of memory and 250 MB of disk.
