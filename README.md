@@ -104,7 +104,7 @@ A session is closed only if it's marked as above, or has had nothing new for the
 ## What's only tested
 - That a session does get closed once it's due, each gap's kind, where portions are divided, and the order of a report's lists. Every reply and report, and its time, is compared with a plain model's in src/model.tests.
 - That sweeps are given the right time and `--wait`, the minute of grace after a start, and that steady traffic doesn't keep a silent session open (src/main.tests).
-- Cutting a stream into frames and refusing invalid ones, reading a request, writing a page's JSON and its `end` line, and the simulator.
+- Cutting a stream into frames, refusing invalid ones, passing the rest to the store, and the letter for each reply. So are reading a request, writing a page's JSON and its `end` line, and the simulator.
 - That acknowledged records and published reports survive crashes, power failures and a full disk, and that gateways and readers can act at the same time (src/main.tests).
 - The largest sessions, through the built program (test/largest.py). Their reports are up to 22 MB, and collecting one needs about 500 MB of memory to be allowed.
 
