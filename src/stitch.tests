@@ -43,6 +43,11 @@ test "consecutive records that don't join up leave a gap" {
   expect gaps_of([piece(1, 1, :released), piece(2, 1, :released)]) == ["past_end 1-2"]
 }
 
+test "a gateway that hands over to itself can't hide its restart" {
+  expect gaps_of([piece(1, 1, :handover(1)), piece(2, 1, :released)]).is_empty()
+  expect gaps_of([piece(1, 1, :handover(1)), piece(2, 1, :released, boot: 2)]) == ["restart 1-2"]
+}
+
 test "a rival is listed but isn't counted, and doesn't make a gap" {
   disputed = Piece { ..piece(2, 2, :released), rivals: [part(1, 99, :time_limit)] }
   usage = stitch([piece(1, 1, :handover(2)), disputed])
