@@ -119,6 +119,14 @@ pub fn stitch(pieces: [Piece]) -> Usage {
     every i in 0..pieces.size - 1 { pieces[i].accepted.reason is not (:released | :dropped) }
   }
 
+  // Nor if a gateway restarted while it had the session, whatever its records give as reasons.
+  claim if result.is_complete {
+    every i in 1..pieces.size {
+      (from, next) = (pieces[i - 1].accepted.from, pieces[i].accepted.from)
+      next.gateway != from.gateway or next.boot == from.boot
+    }
+  }
+
   gaps = find_gaps(pieces)
   Usage {
     is_complete: gaps.is_empty(),
