@@ -22,5 +22,6 @@
 - For the first minute after the collector starts (or the wait, if that's shorter), no session is abandoned, so that gateways can reconnect and send what they were holding.
 - A session that has every position up to its end is closed without waiting, even if a handover in it doesn't join up, since no later record could mend that.
 - A closed session that a new rival opens again gets the whole wait, even if it has every position.
+- A session may be handed back to a gateway that has restarted since it left, with no gap. A gateway may hand over to itself, but a restart between those two records is a gap.
 - Records after one that ends the session are counted. They make it incomplete, and it gets the whole wait.
 - Only the accepted parts decide whether a session is complete. A rival never fills a gap, and never makes one.

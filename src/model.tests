@@ -40,7 +40,7 @@ fn History.gap_kind(self, after: Int, before: Int) -> GapKind? {
   if @ends_at(after) { return :past_end }
   expected = if earlier.reason is :handover(to) { to } else { earlier.from.gateway }
   if later.from.gateway != expected { return :handover }
-  if earlier.reason is not :handover(_) and later.from.boot != earlier.from.boot { return :restart }
+  if expected == earlier.from.gateway and later.from != earlier.from { return :restart }
   none
 }
 
@@ -96,8 +96,8 @@ fn History.is_complete(self, id: SessionId) -> Bool {
       :released | :dropped => return @positions().size == position
       :time_limit | :volume_limit => boot = part.from.boot
       :handover(to) => {
+        boot = if to == gateway { part.from.boot } else { none }
         gateway = to
-        boot = none
       }
     }
   }

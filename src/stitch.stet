@@ -35,12 +35,13 @@ pub fn Usage.item_count(self) -> Int {
 
 // ## What the claims mean
 
-// The next record is from the same run of the same gateway, or from the one that was handed over
-// to.
+// The next record is from the same run of the same gateway, or from another gateway that was handed
+// over to.
 spec fn leads_to(earlier: Piece, later: Piece) -> Bool {
+  (from, next) = (earlier.accepted.from, later.accepted.from)
   later.position == earlier.position + 1 and match earlier.accepted.reason {
-    :time_limit | :volume_limit => later.accepted.from == earlier.accepted.from
-    :handover(to) => later.accepted.from.gateway == to
+    :time_limit | :volume_limit => next == from
+    :handover(to) => if to == from.gateway { next == from } else { next.gateway == to }
     :released | :dropped => false
   }
 }
@@ -175,17 +176,14 @@ fn gap_between(earlier: Piece, later: Piece) -> GapKind? {
 
   if later.position != earlier.position + 1 { return :records }
   (from, next) = (earlier.accepted.from, later.accepted.from)
-  match earlier.accepted.reason {
-    :released | :dropped => :past_end
-    :handover(to) => if next.gateway == to { none } else { :handover }
-    :time_limit | :volume_limit => if next == from {
-      none
-    } else if next.gateway == from.gateway {
-      :restart
-    } else {
-      :handover
-    }
+  expected_gateway = match earlier.accepted.reason {
+    :released | :dropped => return :past_end
+    :handover(to) => to
+    :time_limit | :volume_limit => from.gateway
   }
+
+  if next.gateway != expected_gateway { return :handover }
+  if next.gateway == from.gateway and next.boot != from.boot { :restart } else { none }
 }
 
 fn join_portions(pieces: [Piece]) -> List<Portion> {
