@@ -84,6 +84,13 @@ test "an invalid record is skipped, but a frame without the marker ends the conn
   })
 }
 
+test "a gateway is answered even if its numbers spell STUN's magic cookie" {
+  with_server(() => {
+    id = SessionId { gateway: 0x2112, boot: 0xa442_0000, number: 1 }
+    expect send("a", [at(1, part(id.gateway, 5, :released, id.boot), of: id)]) == "A"
+  })
+}
+
 test "a position keeps a hundred rivals" {
   with_server(() => {
     claims = List.filled_by(102, bytes => at(1, part(1, bytes, :time_limit)))
