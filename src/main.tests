@@ -91,6 +91,32 @@ test "a gateway is answered even if its numbers spell STUN's magic cookie" {
   })
 }
 
+// How HTTP, HTTP/2, TLS and STUN begin. A web page can make a browser send these to any port.
+const other_protocols: List<List<u8>> = [
+  concat(["GET / HTTP/1.1\r\n"]),
+  concat(["PRI * HTTP/2.0\r\n"]),
+  [0x16, 0x03, 0x01, 0x02, 0x00, 0x01],
+  [0x00, 0x01, 0x00, 0x00, 0x21, 0x12, 0xa4, 0x42],
+]
+
+test "only the marker decides whether a connection's first frame is taken for a record" {
+  opening = each(other_protocols)
+  with_server(() => {
+    sample = wire.encode(at(2, part(1, 5, :time_limit)))
+    for start_at in 0..=sample.size - opening.size {
+      overlaid = concat([sample[..start_at], opening, sample[start_at + opening.size..]])
+      frame = concat([wire.marker, overlaid[wire.marker.size..]])
+      reply = send_bytes("gateway-{start_at}", frame)
+      expect if wire.decode(frame) is none { reply == "I" } else { reply is "A" | "O" }
+    }
+
+    // A record that's carried inside another protocol is never saved.
+    carried = wire.encode(at(3, part(1, 5, :time_limit)))
+    expect write_bytes("browser", opening + carried, 1s).is_closed()
+    expect send_bytes("a", carried) == "A"
+  })
+}
+
 test "a position keeps a hundred rivals" {
   with_server(() => {
     claims = List.filled_by(102, bytes => at(1, part(1, bytes, :time_limit)))
