@@ -15,6 +15,10 @@ pub const options: listener.Options = listener.Options {
   request_read_timeout: 30s,
   shutdown_timeout: 4s,
   memory_per_connection: 256 << 10,
+
+  // A record's numbers can look like a browser's protocol, so the listener mustn't screen for
+  // those. None of them begins with the marker, which keeps them out.
+  http: true,
 }
 
 pub fn handle_connection(edit connection: listener.Connection) {
