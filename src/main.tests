@@ -264,6 +264,16 @@ test "a silent session is abandoned even if whole ones have kept coming ever sin
   })
 }
 
+test "a session that was heard while the clock was a year fast is still abandoned" {
+  with_server(() => {
+    move_clock(24h * 365)
+    expect send("a", [at(1, part(1, 5, :time_limit))]) == "A"
+    move_clock(-24h * 365)
+    wait(12s)
+    expect collect_all().map(report => report.added_up) == [5]
+  })
+}
+
 // ## Failures
 
 test "after an outage, gateways have time to finish their sessions before any is abandoned" {
