@@ -274,6 +274,27 @@ test "a session that was heard while the clock was a year fast is still abandone
   })
 }
 
+test "however the clock is moved, each acknowledged byte is soon reported" {
+  steps = [30s, -30s, 2h, -2h, 24h * 365, -24h * 365]
+  (first, second) = (each(steps), each(steps))
+  is_restarted = each(false, true)
+  with_server(() => {
+    for i, step in [first, second] {
+      id = SessionId { ..session, number: u32(i) }
+      expect send("a", [at(1, part(1, i + 1, :time_limit), of: id)]) == "A"
+      move_clock(step)
+    }
+
+    if is_restarted {
+      kill()
+      start([])
+    }
+
+    wait(1m + 12s)  // The store's time stands still through a step back of up to a minute.
+    expect collect_all().map(report => report.added_up).sorted() == [1, 2]
+  })
+}
+
 // ## Failures
 
 test "after an outage, gateways have time to finish their sessions before any is abandoned" {
