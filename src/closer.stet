@@ -23,7 +23,12 @@ pub fn run(wait: Duration) {
 fn sweep(wait: Duration, abandons_from: MonotonicTime) {
   loop {
     silence: Duration? = if Clock.monotonic() >= abandons_from { wait } else { none }
-    closed = database.change(rules.no_caller(), (state, tx) => state.close_due(tx.now, silence))
-    if closed == 0 { return }
+    changed = database.change(rules.no_caller(), (state, tx) => {
+      // Just after a start, it may be the clock that's behind, and it'll soon be put right.
+      restarted = if silence is none { 0 } else { state.restart_future_waits(tx.now) }
+      restarted + state.close_due(tx.now, silence)
+    })
+
+    if changed == 0 { return }
   }
 }

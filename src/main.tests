@@ -266,11 +266,25 @@ test "a silent session is abandoned even if whole ones have kept coming ever sin
 
 test "a session that was heard while the clock was a year fast is still abandoned" {
   with_server(() => {
+    wait(10s)  // The grace after a start is over.
     move_clock(24h * 365)
     expect send("a", [at(1, part(1, 5, :time_limit))]) == "A"
     move_clock(-24h * 365)
     wait(12s)
     expect collect_all().map(report => report.added_up) == [5]
+  })
+}
+
+test "a clock that's slow just after a start, and then put right, cuts no session short" {
+  with_options([], () => {
+    expect send("a", [at(1, part(1, 5, :time_limit))]) == "A"
+    kill()
+    move_clock(-24h)
+    start([])
+    wait(30s)
+    move_clock(24h)
+    wait(2m)
+    expect collect_all().is_empty()
   })
 }
 

@@ -9,7 +9,7 @@ pub type Status =
 
 pub type Progress {
   pub readonly status: Status = :waiting,
-  pub readonly heard_at: Moment,  // When its latest new record arrived.
+  pub readonly heard_at: Moment,  // When its latest new record came, or its wait was restarted.
   pub readonly part_count: Int = 0,
   pub readonly rival_count: Int = 0,
   last_position: Int = 0,
@@ -63,6 +63,8 @@ pub fn Progress.add_rival(edit self, now: Moment) {
   if @status is :closed { @status = :waiting }
   @heard_at = now
 }
+
+pub fn Progress.restart_wait(edit self, now: Moment) { @heard_at = now }
 
 pub fn Progress.close(edit self, up: Int, down: Int) {
   @status = :closed

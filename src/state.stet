@@ -334,6 +334,29 @@ pub fn State.close_due(edit self, now: Moment, wait: Duration?) -> Int {
   due.size
 }
 
+// A clock that's set back leaves sessions that were last heard from in the future, and they'd stay
+// open until it caught up. This starts some of their waits afresh, and returns how many.
+pub fn State.restart_future_waits(edit self, now: Moment) -> Int {
+  // It closes nothing, and a session that it changes has the whole wait ahead of it.
+  claim identical(@slots, old @slots) and identical(@reports, old @reports)
+  claim @report_count == old @report_count
+  claim every id: SessionId {
+    (earlier, later) = ((old @sessions).row(id), @sessions.row(id))
+    later == earlier or (later?.status == earlier?.status and later?.heard_at == now)
+  }
+
+  claim if (old self).is_valid() { @is_valid() }
+
+  ahead = @sessions.all_by(it => it.waiting).after(now).limit(sessions_per_sweep).keys()
+  for id in ahead {
+    var progress = @sessions.get(id) else panic("the index has only sessions that exist")
+    progress.restart_wait(now)
+    @sessions.put(id, progress)
+  }
+
+  ahead.size
+}
+
 // Publishes a report of a session, and returns its number of records.
 fn State.close(edit self, id: SessionId, now: Moment, wait: Duration?) -> Int {
   claim @report_count == old @report_count + 1 and identical(@slots, old @slots)

@@ -55,6 +55,17 @@ test "no session is abandoned by a clock that's set back, or if the wait is endl
   expect state.close_due(second(2_000_000_000), none) == 0
 }
 
+test "a session that was heard in the future gets the whole wait again, and no other does" {
+  var state = State {}
+  for time in [10, 50, 9_000] {
+    id = SessionId { ..session, number: u32(time) }
+    _ = state.receive_all([at(1, part(1, 1, :time_limit), of: id)], time)
+  }
+
+  expect [0, 1].map(_ => state.restart_future_waits(second(50))) == [1, 0]
+  expect [109, 110, 149, 150].map(time => state.sweep(time).size) == [0, 1, 0, 2]
+}
+
 test "a late record makes a new revision, which adds only its own bytes" {
   var state = State {}
   _ = state.receive_all([at(1, part(1, 1, :time_limit))], 0)
