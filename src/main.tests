@@ -339,6 +339,21 @@ test "a session that falls due while the disk is full is reported once there's r
   })
 }
 
+test "a session isn't abandoned because a full disk turned its last record away" {
+  with_server(() => {
+    last = at(2, part(1, 2, :released))
+    expect send("a", [at(1, part(1, 1, :time_limit))]) == "A"
+    set_disk_fault(:full)
+    wait(15s)
+    expect send("a", [last]) == "T"
+    set_disk_fault(:ok)
+    wait(5s)
+    expect send("b", [last]) == "A"
+    wait(2s)
+    expect collect_all().map(report => report.usage.is_complete) == [true]
+  })
+}
+
 // This runs many times, each with a different fault inside `simulate`: a crash, a power loss, a
 // full disk or a failed sync, at each write and sync in turn.
 test "whatever fails, an acknowledged record is kept, and every byte is reported once" {
