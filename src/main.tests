@@ -354,6 +354,38 @@ test "a session isn't abandoned because a full disk turned its last record away"
   })
 }
 
+type Outage = crash | power_cut | full_disk | failing_disk
+
+test "after any outage, a gateway that kept trying finishes its session, and a silent one doesn't" {
+  (outage, tries) = (each(Outage.all), each(1, 2, 5))
+  with_server(() => {
+    silent = SessionId { ..session, number: 8 }
+    (beginning, last) = (part(1, 1, :time_limit), at(2, part(1, 2, :released)))
+    wait(10s)  // The grace after a start is over.
+    expect send("a", [at(1, beginning), at(1, beginning, of: silent)]) == "AA"
+    match outage {
+      :crash => kill()
+      :power_cut => power_loss()
+      :full_disk => set_disk_fault(:full)
+      :failing_disk => set_disk_fault(:error)
+    }
+
+    // The gateway tries every 6 s, which is well within the wait.
+    for i in 0..tries {
+      wait(6s)
+      expect send("try-{i}", [last]) is "" | "T"
+    }
+
+    set_disk_fault(:ok)
+    if not scenarios.program_is_running() { start([]) }
+    wait(6s)
+    expect send("b", [last]) is "A" | "D"
+    wait(6s)
+    expect collect_all().map(report => (report.session, report.usage.is_complete))
+      == [(session, true), (silent, false)]
+  })
+}
+
 // This runs many times, each with a different fault inside `simulate`: a crash, a power loss, a
 // full disk or a failed sync, at each write and sync in turn.
 test "whatever fails, an acknowledged record is kept, and every byte is reported once" {
