@@ -20,7 +20,7 @@
 - A new part or a new rival starts a session's wait afresh. A repeated or refused record doesn't.
 - The wait is measured by the machine's clock, so a step forward counts as silence. If the clock is set back to before a session's latest record, that session's wait starts afresh.
 - A changed `--wait` applies to sessions that are already open.
-- For the first minute after the collector starts (or the wait, if that's shorter), no session is abandoned, so that gateways can reconnect and send what they were holding.
+- For a minute (or the wait, if that's shorter) after the collector starts or answers any gateway with `T`, no session is abandoned, so that gateways can reconnect and send what they were holding. So while saves keep failing, only whole sessions are closed.
 - A session that has every position up to its end is closed without waiting, even if a handover in it doesn't join up, since no later record could mend that.
 - A closed session that a new rival opens again gets the whole wait, even if it has every position.
 - A session may be handed back to a gateway that has restarted since it left, with no gap. A gateway may hand over to itself, but a restart between those two records is a gap.

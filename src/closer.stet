@@ -5,23 +5,36 @@ import ./state { database }
 
 const sweep_interval = 1s
 
-// The time that the collector was down counts as silence, though gateways may have had records for
-// it. So after a start they get this long to send those, before any session is abandoned.
+// The time that the collector was down or couldn't save counts as silence, though gateways may have
+// had records for it. So afterward they get this long to send those, before a session is abandoned.
 const time_to_reconnect = 1m
+
+pub shared port Outages = LatestOutage { note, ended_at }
+
+pub type LatestOutage { end: MonotonicTime }
+
+pub fn LatestOutage.new(started_at: MonotonicTime) -> LatestOutage {
+  LatestOutage { end: started_at }
+}
+
+// Notes that a gateway's records have just been turned away.
+pub fn LatestOutage.note(edit self, now: MonotonicTime) { @end = now }
+
+pub fn LatestOutage.ended_at(self) -> MonotonicTime { @end }
 
 // Runs until it's canceled.
 pub fn run(wait: Duration) {
-  abandons_from = Clock.monotonic() + min(wait, time_to_reconnect)
   while tasks.sleep(sweep_interval) is :woke {
-    sweep(wait, abandons_from) catch e {
+    sweep(wait) catch e {
       if not tasks.is_canceled() { Log.line("can't close sessions, and will try again: {e}") }
     }
   }
 }
 
 // While whole sessions keep coming, a sweep may never end. So it reads the clock for each change.
-fn sweep(wait: Duration, abandons_from: MonotonicTime) {
+fn sweep(wait: Duration) {
   loop {
+    abandons_from = Outages.ended_at() + min(wait, time_to_reconnect)
     silence: Duration? = if Clock.monotonic() >= abandons_from { wait } else { none }
     changed = database.change(rules.no_caller(), (state, tx) => {
       // Just after a start, it may be the clock that's behind, and it'll soon be put right.

@@ -3,6 +3,7 @@ import net
 import server/listener
 import server/rules
 import server/saved_state
+import ./closer { Outages }
 import ./record { Record }
 import ./state { database, State }
 import ./wire { frame_size, Reply }
@@ -39,6 +40,7 @@ pub fn handle_connection(edit connection: listener.Connection) {
 
     replies = save(records) catch e {
       Log.line("can't save records: {e}")
+      Outages.note(Clock.monotonic())
       return connection.send([Reply.try_later.code])
     }
 

@@ -8,7 +8,7 @@ import tasks
 import server/listener
 import server/saved_state
 import server/saved_state_disk
-import ./closer
+import ./closer { LatestOutage, Outages }
 import ./gateways
 import ./readers
 import ./simulator
@@ -67,10 +67,12 @@ fn serve(options: Serve) {
   folder: Path = options.data?.path() else "data"
   with saved_state.Store = saved_state_disk.open_in(database, folder) {
     database.upkeep().run(() => {
-      _ = tasks.all(
-        () => serve_gateways(options.gateways, options.wait),
-        () => serve_readers(options.readers),
-      )
+      with Outages = LatestOutage(Clock.monotonic()) {
+        _ = tasks.all(
+          () => serve_gateways(options.gateways, options.wait),
+          () => serve_readers(options.readers),
+        )
+      }
     })
   }
 }
