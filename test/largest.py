@@ -26,7 +26,7 @@ with collector.running(wait="1h"):
     new_rival = frame(DISPUTED, 1, NODE, 1, 1, RELEASED)
     assert collector.send([new_part, new_rival, whole[0], disputed[1]]) == "QQDO"
 
-with collector.running(wait="1s"):
+with collector.running(wait="1s", memory="200M"):
     reports = collector.collect_until(lambda got: len(got) >= 3)
 
 usage = {tuple(report["session"].values()): report["usage"] for report in reports}

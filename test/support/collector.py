@@ -16,12 +16,12 @@ TIME_LIMIT, VOLUME_LIMIT, HANDOVER, RELEASED, DROPPED = range(1, 6)
 
 
 @contextlib.contextmanager
-def running(wait):
+def running(wait, memory="1G"):
     """Kills the collector at the end of the block, unless it has already stopped."""
     server = subprocess.Popen(
         [PROGRAM, "serve", "--gateways", f"127.0.0.1:{GATEWAY_PORT}",
          "--readers", f"127.0.0.1:{READER_PORT}", "--wait", wait],
-        stdout=subprocess.PIPE)
+        stdout=subprocess.PIPE, env={**os.environ, "STET_MEMORY": memory})
     try:
         for _ in range(2):
             assert server.stdout.readline().startswith(b"listening"), "it didn't start"
