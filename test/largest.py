@@ -6,6 +6,7 @@ from support import collector
 from support.collector import frame, HANDOVER, RELEASED, TIME_LIMIT
 
 RECORDS = 100_000
+READERS = 6
 BYTES = 10**13
 BIG = 2**32 - 1
 NODE = (BIG, BIG)
@@ -26,8 +27,11 @@ with collector.running(wait="1h"):
     new_rival = frame(DISPUTED, 1, NODE, 1, 1, RELEASED)
     assert collector.send([new_part, new_rival, whole[0], disputed[1]]) == "QQDO"
 
-with collector.running(wait="1s", memory="200M"):
-    reports = collector.collect_until(lambda got: len(got) >= 3)
+# These readers don't all fit in memory at once, so they have to be given turns.
+with collector.running(wait="1s"), ThreadPoolExecutor(READERS) as pool:
+    collected = pool.map(collector.collect_until, [lambda got: len(got) >= 3] * READERS)
+    reports = next(collected)
+    assert all(others == reports for others in collected)
 
 usage = {tuple(report["session"].values()): report["usage"] for report in reports}
 assert len(reports) == 3

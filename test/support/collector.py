@@ -11,17 +11,18 @@ PROGRAM = os.environ["PROGRAM"]
 GATEWAY_PORT = int(os.environ["PORT"])
 READER_PORT = GATEWAY_PORT + 1
 TIMEOUT = 120
+MEMORY = "128M"  # The least that README.md asks for.
 
 TIME_LIMIT, VOLUME_LIMIT, HANDOVER, RELEASED, DROPPED = range(1, 6)
 
 
 @contextlib.contextmanager
-def running(wait, memory="1G"):
+def running(wait):
     """Kills the collector at the end of the block, unless it has already stopped."""
     server = subprocess.Popen(
         [PROGRAM, "serve", "--gateways", f"127.0.0.1:{GATEWAY_PORT}",
          "--readers", f"127.0.0.1:{READER_PORT}", "--wait", wait],
-        stdout=subprocess.PIPE, env={**os.environ, "STET_MEMORY": memory})
+        stdout=subprocess.PIPE, env={**os.environ, "STET_MEMORY": MEMORY})
     try:
         for _ in range(2):
             assert server.stdout.readline().startswith(b"listening"), "it didn't start"
