@@ -13,6 +13,8 @@ In a second terminal, play four gateways that hand over, restart, and lose and r
 
 `--wait` is how long an unfinished session may be silent before it's closed, and is an hour by default. Everything is saved in the folder `data`, or the one that `--data` names, and nothing is ever removed. There's no sign-in, so listen only where gateways and readers are trusted.
 
+Allow the collector at least 128 MB of memory. It starts with less, but a reader may then be told to try later whenever it comes to a very large report.
+
 ## For gateways
 A session is identified by the gateway that opened it, that gateway's *boot number* at the time, and the number that it gave the session. A gateway takes a new boot number whenever it starts, so it can reuse session numbers. At a handover, it passes the session's identity and next position to the new gateway.
 
@@ -106,6 +108,6 @@ A session is closed only if it's marked as above, or has had nothing new for the
 - That sweeps are given the right time and `--wait`, the minute of grace after a start, and that steady traffic doesn't keep a silent session open (src/main.tests).
 - Cutting a stream into frames, refusing invalid ones, passing the rest to the store, and the letter for each reply. So are reading a request, writing a page's JSON and its `end` line, and the simulator.
 - That acknowledged records and published reports survive crashes, power failures and a full disk, and that gateways and readers can act at the same time (src/main.tests).
-- The largest sessions, through the built program (test/largest.py). Their reports are up to 22 MB, and collecting one needs about 500 MB of memory to be allowed.
+- The largest sessions, through the built program (test/largest.py). Their reports are up to 22 MB, and six readers collect them at once in 128 MB of memory.
 
 On four cores, the collector took 2 million records from eight simulated gateways in 54 seconds, using 110 MB of memory and 250 MB of disk.

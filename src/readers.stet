@@ -1,11 +1,10 @@
 // Handles a reader's connection. The collector keeps nothing about a reader, which says in each
 // request how far it has got.
 import error
-import format
-import json { Json }
 import net
 import server/listener
 import server/store
+import ./page_text
 import ./state { database, Report, State }
 
 const max_line_size = 64
@@ -13,9 +12,9 @@ const max_line_size = 64
 // A page ends with the first report that takes it to this many portions, gaps and claims.
 const items_per_page = 250
 
-// An item is about 200 bytes of JSON, and is held a few times over while its page is built and
-// sent.
-const memory_per_item = 1 << 10
+// An item takes about 60 bytes. While it's read, it's held twice, and in its saved form too.
+// Allowing much more would keep a reader waiting for memory that a small collector never has.
+const memory_per_item = 180
 
 pub const options: listener.Options = listener.Options {
   idle_timeout: 5m,
@@ -23,8 +22,6 @@ pub const options: listener.Options = listener.Options {
   shutdown_timeout: 4s,
   memory_per_connection: 256 << 10,
 }
-
-data NumberedReport is Json { report: Int, body: format.Flat<Report> }
 
 pub fn handle_connection(edit connection: listener.Connection) {
   loop {
@@ -51,7 +48,8 @@ fn send_page(edit connection: listener.Connection, after: Int) {
   // Reports never change, so the page is the same after waiting for memory.
   page = store.read_state(database.state(), state => plan_page(state, after))
   connection.reserve_memory(page.items * memory_per_item)
-  connection.send(store.read_state(database.state(), state => write_page(state, page)))
+  reports = store.read_state(database.state(), state => reports_on(state, page))
+  page_text.write(reports, page.last, text => connection.send(text))
 }
 
 data Page { after: Int, last: Int, items: Int }
@@ -96,17 +94,6 @@ fn reports_on(state: State, page: Page) -> List<(Int, Report)> {
   }
 
   state.reports.all().after(page.after).through(page.last).to_list()
-}
-
-fn write_page(state: State, page: Page) -> Text {
-  var text = ""
-  for (number, report) in take reports_on(state, page) {
-    text.add(json.encode(NumberedReport { report: number, body: format.Flat(report) }))
-    text.push('\n')
-  }
-
-  text.add("end {page.last}\n")
-  text
 }
 
 pub fn send_goodbye(socket: net.Conn, reason: listener.EndReason) {

@@ -4,9 +4,11 @@ import ./record { max_records_per_session, Node, Part, Position, Reason }
 
 // The part that was accepted for a position, and any others that were claimed for it.
 pub data Piece { position: Position, accepted: Part, rivals: List<Part> = [] }
+pub Piece is Json
 
 // An unbroken run of records from one gateway.
 pub data Portion { from: Node, first: Position, last: Position, up: Int, down: Int, reason: Reason }
+pub Portion is Json
 
 pub type GapKind =
   | beginning  // The first records are missing.
