@@ -127,14 +127,35 @@ spec fn State.keeps_slots_of(self, earlier: State) -> Bool {
 
 // Returns the reply to each of these records, of which an invalid one is none.
 pub fn State.receive_batch(edit self, records: [Record?], now: Moment) -> List<Reply> {
-  // Each record has its own reply, and those that are acknowledged are saved when the batch ends.
+  // Each record has its own reply, which is true of what's saved when the batch ends.
   claim result.size == records.size and every i, reply in result { @bears_out(reply, records[i]) }
   claim @keeps_slots_of(old self)
   claim if (old self).is_valid() { @is_valid() }
 
+  // Only a repeat is called a duplicate, no repeat is accepted, and only what was sent is saved.
+  claim every i, reply in result {
+    if reply is :accepted | :duplicate and records[i] is some(record) {
+      (reply is :duplicate)
+        == ((old self).has_saved(record) or any j in 0..i { records[j] == records[i] })
+    }
+  }
+
+  claim every record: Record {
+    if @has_saved(record) { (old self).has_saved(record) or records.has(record) }
+  }
+
+  // Each session that it changes is open, and has the whole wait ahead of it.
+  claim @has_only_heard_more(old self, now)
+
   var replies = List<Reply>()
-  for decoded in records {
-    invariant @keeps_slots_of(old self)
+  for done, decoded in records {
+    invariant every record: Record {
+      if @has_saved(record) {
+        (old self).has_saved(record) or any j in 0..done { records[j] == record }
+      }
+    }
+
+    invariant @keeps_slots_of(old self) and @has_only_heard_more(old self, now)
     invariant if (old self).is_valid() { @is_valid() }
 
     replies.push(if decoded is some(record) { @receive(record, now) } else { :invalid })
@@ -145,7 +166,20 @@ pub fn State.receive_batch(edit self, records: [Record?], now: Moment) -> List<R
 
 spec fn State.bears_out(self, reply: Reply, decoded: Record?) -> Bool {
   record = decoded else return reply is :invalid
-  reply is :over_quota or (reply is :accepted | :duplicate | :overlap and @has_saved(record))
+  is_counted = @slots.row((record.session, record.position))?.accepted == record.part
+  match reply {
+    :accepted | :duplicate => is_counted
+    :overlap => @has_saved(record) and not is_counted
+    :over_quota => @lacks_room_for(record) and not @has_saved(record)
+    :invalid | :try_later | :not_a_record => false
+  }
+}
+
+spec fn State.has_only_heard_more(self, earlier: State, now: Moment) -> Bool {
+  every id: SessionId {
+    @sessions.row(id) == earlier.sessions.row(id)
+      or (@sessions.row(id) is some(open) and open.status is not :closed and open.heard_at == now)
+  }
 }
 
 pub fn State.receive(edit self, record: Record, now: Moment) -> Reply {
@@ -167,6 +201,9 @@ pub fn State.receive(edit self, record: Record, now: Moment) -> Reply {
   spec is_new = not (old self).has_saved(record)
   claim result is :accepted | :duplicate | :overlap | :over_quota
   claim (result is :over_quota) == (is_new and (old self).lacks_room_for(record))
+  claim every other: Record {
+    if (old self).lacks_room_for(other) { @lacks_room_for(other) }
+  }
 
   // **Nothing is lost.** Any other record is saved, as the part that counts or as a rival. What was
   // saved before stays saved, and nothing else is added.
