@@ -1,12 +1,13 @@
 #!/usr/bin/env python3
 """Sends the largest sessions that the limits allow, in the shapes that make the largest reports."""
+import json
 from concurrent.futures import ThreadPoolExecutor
 
 from support import collector
 from support.collector import frame, HANDOVER, RELEASED, TIME_LIMIT
 
 RECORDS = 100_000
-READERS = 6
+READERS = 20
 BYTES = 10**13
 BIG = 2**32 - 1
 NODE = (BIG, BIG)
@@ -27,11 +28,14 @@ with collector.running(wait="1h"):
     new_rival = frame(DISPUTED, 1, NODE, 1, 1, RELEASED)
     assert collector.send([new_part, new_rival, whole[0], disputed[1]]) == "QQDO"
 
-# These readers don't all fit in memory at once, so they have to be given turns.
-with collector.running(wait="1s"), ThreadPoolExecutor(READERS) as pool:
-    collected = pool.map(collector.collect_until, [lambda got: len(got) >= 3] * READERS)
-    reports = next(collected)
-    assert all(others == reports for others in collected)
+with collector.running(wait="1s"):
+    reports = collector.collect_until(lambda got: len(got) >= 3)
+
+    # These readers don't all fit in memory at once, so they have to be given turns.
+    with ThreadPoolExecutor(READERS) as pool:
+        for after, report in enumerate(reports):
+            (line,) = set(pool.map(collector.first_line, [after] * READERS))
+            assert json.loads(line) == report
 
 usage = {tuple(report["session"].values()): report["usage"] for report in reports}
 assert len(reports) == 3

@@ -48,6 +48,13 @@ def send(frames):
     return "".join(replies)
 
 
+def first_line(after):
+    """Returns the first line of the reply to `collect`."""
+    with socket.create_connection(("127.0.0.1", READER_PORT), TIMEOUT) as connection:
+        connection.sendall(b"collect %d\n" % after)
+        return connection.makefile("rb").readline()
+
+
 def collect_until(is_done):
     """Returns all the reports, once is_done is true of them."""
     reports = []
