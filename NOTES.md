@@ -1,10 +1,11 @@
 # Notes
 
 ## Open questions
+- **Should rivals use up a session's room?** SPEC.md has no limits. Today parts and rivals share the 100,000, so a session of 60,000 records that are each claimed twice has its last 10,000 refused with `Q`, and their bytes are never counted. A separate limit for rivals would count them, and allow larger reports.
 - **What should become of a record that arrives after its session was closed?** SPEC.md doesn't say. Refusing it would lose usage whenever a gateway is cut off for longer than the wait, so it's accepted, and the session is reported again as a new revision.
 - **Which of two overlapping claims is right?** The collector can't know. It counts the one that came first, and reports the other beside it.
 - **How is a restart recognized?** Each record carries a boot number, which a gateway has to change whenever it starts. A gateway that restarts and keeps its boot number can't be told from one that didn't restart.
-- **How long should records be kept?** SPEC.md gives no period, and a forgotten record would be counted again if it were resent. So nothing is ever removed.
+- **How long should records be kept?** SPEC.md gives no period, and a forgotten record would be counted again if it were resent. So nothing is ever removed, and each revision is saved whole. Once the disk is full, new records get `T`.
 - **Who may connect?** SPEC.md has no accounts, so anyone who can reach a port may use it.
 
 ## Rules that must always hold
@@ -25,4 +26,4 @@
 - A closed session that a new rival opens again gets the whole wait, even if it has every position.
 - A session may be handed back to a gateway that has restarted since it left, with no gap. A gateway may hand over to itself, but a restart between those two records is a gap.
 - Records after one that ends the session are counted. They make it incomplete, and it gets the whole wait.
-- Only the accepted parts decide whether a session is complete. A rival never fills a gap, and never makes one.
+- Only the accepted parts decide whether a session is complete. A rival never fills a gap, and only makes one by using up the session's room.

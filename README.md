@@ -42,12 +42,12 @@ Records may be sent in any order, without waiting. Each gets one byte in reply, 
 | `D` | A duplicate of an accepted record, which isn't counted again |
 | `O` | An overlap: a different record came first for this position. This one is reported as its rival, and isn't counted |
 | `I` | Refused, because a field is invalid |
-| `Q` | Refused, because the session has 100,000 records or the position has 100 rivals |
+| `Q` | Refused, because the session has 100,000 records, counting rivals, or the position has 100 rivals |
 | `T` | It may not have been saved. The connection closes, so send it again later |
 | `?` | The marker is missing. The connection closes |
 
 ## For readers
-A session is closed within about a second of getting the last record that it lacked up to its end, or else of its wait running out. That publishes a *report*. Reports are numbered from 1, and never change.
+A session is closed within about a second of getting the last record that it lacked up to its end, or else of its wait running out. It takes longer if tens of thousands fall due together. Closing it publishes a *report*. Reports are numbered from 1, and never change.
 
 Send the line `collect N`, where N is the last report that you have, or 0. The reply is a page of later reports, one on each line, and then `end M`, where M is the N to send next. If M is N, there's nothing new yet. The other replies are `error no_such_report`, and `error bad_request` and `error try_later`, which close the connection. So do five idle minutes.
 
@@ -70,7 +70,7 @@ A portion is an unbroken run of records from one gateway. A gap lies between the
 |-|-|
 | `beginning`, `records`, `end` | Records are missing at the start, in the middle or at the end |
 | `handover` | The gateway changed without a handover, or the next record isn't from the one that was handed over to |
-| `restart` | The gateway restarted between the two records |
+| `restart` | Both records are from one gateway, which restarted between them |
 | `past_end` | There's a record right after one that ended the session |
 
 **A session can be reported more than once.** A new record for a closed session opens it again, and its next report has a higher `revision`, which replaces the earlier ones. So either keep each session's latest `usage`, or add up `added_up` and `added_down`, which count each byte once. Totals can reach 10^18, so read them as 64-bit integers.
@@ -78,14 +78,14 @@ A portion is an unbroken run of records from one gateway. A gap lies between the
 ## What's proved
 When a record arrives (src/state.stet, src/gateways.stet and src/wire.stet):
 - It's accepted exactly when its position is empty and its session isn't full. A repeat of an accepted record is a duplicate, and no record displaces one. Only a new record gets `Q`, and only at the limits above. Counting a session's rivals toward its limit is only tested.
-- A record that's answered `A`, `D` or `O` is saved. A new part or rival leaves its session open and starts its wait afresh, and a repeated or refused record changes nothing.
+- A record that's answered `A`, `D` or `O` is saved, and nothing else is. A new part or rival leaves its session open and starts its wait afresh, and a repeated or refused record changes nothing.
 - It changes no session with another opening gateway, boot or number, so a reused number can't touch the older session.
 - Apart from `T` and `?`, the replies that a connection sends are those of its latest change to the store, and only once that has succeeded.
 - A record that was encoded is decoded unchanged.
 
 A report is made of all the records that are saved for its session when it's closed, and no other's (src/state.stet and src/stitch.stet):
 - Its bytes are the sum of the accepted parts, and its portions add up to the same.
-- It's called complete exactly when it has a beginning, an end and no gaps, including at handovers.
+- It's called complete exactly when it has a beginning, an end and no gaps, including at handovers. So it isn't complete if a gateway restarted between two of its own records in a row.
 - Each place where something is missing is listed as a gap, and no other place is. The overlaps are just the positions that have rivals, with all of those.
 
 Every change to the store keeps these rules, including a change that's added later (`State.rules`). They're also checked as the collector runs, and a change that broke one wouldn't be saved:
@@ -104,10 +104,10 @@ These proofs assume that the store works as documented, both in its tables and i
 A session is closed only if it's marked as above, or has had nothing new for the whole wait. A proof can't see into the index that finds such sessions, so this is checked each time that one is closed. It's proved that a sweep publishes nothing that fails the check.
 
 ## What's only tested
-- That a session does get closed once it's due, each gap's kind, where portions are divided, and the order of a report's lists. Every reply and report, and its time, is compared with a plain model's in src/model.tests.
-- That sweeps are given the right time and `--wait`, the minute of grace after a start, and that steady traffic doesn't keep a silent session open (src/main.tests).
+- That a session does get closed once it's due, each gap's kind, where portions are divided and what each one says, and that a report's lists are in order and have no repeats. Every reply and report, and its time, is compared with a plain model's in src/model.tests.
+- That sweeps are given the right time and `--wait`, the minute of grace after a start or a failed save, and that neither steady traffic nor a clock that's set back keeps a silent session open (src/main.tests).
 - Cutting a stream into frames, refusing invalid ones, passing the rest to the store, and the letter for each reply. So are reading a request, writing a page's JSON and its `end` line, and the simulator.
 - That acknowledged records and published reports survive crashes, power failures and a full disk, and that gateways and readers can act at the same time (src/main.tests).
-- The largest sessions, through the built program (test/largest.py). Their reports are up to 22 MB, and six readers collect them at once in 128 MB of memory.
+- The largest sessions, through the built program (test/largest.py). Their reports are up to 22 MB, and twenty readers collect them at once in 128 MB of memory.
 
 On four cores, the collector took 2 million records from eight simulated gateways in 54 seconds, using 110 MB of memory and 250 MB of disk.
