@@ -1,12 +1,7 @@
 # Notes
 
 ## Open questions
-- **Should rivals use up a session's room?** SPEC.md has no limits. Today parts and rivals share the 100,000, so a session of 60,000 records that are each claimed twice has its last 10,000 refused with `Q`, and their bytes are never counted. A separate limit for rivals would count them, and allow larger reports.
-- **What should become of a record that arrives after its session was closed?** SPEC.md doesn't say. Refusing it would lose usage whenever a gateway is cut off for longer than the wait, so it's accepted, and the session is reported again as a new revision.
-- **Which of two overlapping claims is right?** The collector can't know. It counts the one that came first, and reports the other beside it.
-- **How is a restart recognized?** Each record carries a boot number, which a gateway has to change whenever it starts. A gateway that restarts and keeps its boot number can't be told from one that didn't restart.
-- **How long should records be kept?** SPEC.md gives no period, and a forgotten record would be counted again if it were resent. So nothing is ever removed, and each revision is saved whole. Once the disk is full, new records get `T`.
-- **Who may connect?** SPEC.md has no accounts, so anyone who can reach a port may use it.
+- **Does a settlement close a session at once if it has two ends?** A settled session is closed without waiting "if it has every position up to an end, and none after". Say that positions 1 to 3 are there, and both 2 and 3 end it. Position 3 is after an end, so the session waits, as it does when those records arrive.
 
 ## Rules that must always hold
 1. A session's bytes are the sum of its distinct accepted parts. Nothing is counted twice, however often it's sent or however many gateways claim it.
@@ -16,14 +11,25 @@
 5. A record that was acknowledged is never lost, even in a crash, and it reaches a report even if its session never ends.
 6. A session that's still missing records isn't closed until nothing new has come for the whole wait.
 7. A report never changes once it's published, and a reader that goes on from the last one it saw misses none.
+8. Only a settlement changes which claim counts. It never loses, alters, renumbers or invents a claim, and changes no other position or session.
+9. A settlement that was answered `ok` survives a crash, and reaches a report unless a later one replaces it first.
+10. A session's added bytes sum to its latest usage, which counts exactly one claim for each position.
 
 ## Other rules
-- A new part or a new rival starts a session's wait afresh. A repeated or refused record doesn't.
+- The first claim for a position counts until an operator chooses another.
+- Parts and rivals share a session's limit of 100,000 records, even if that leaves later parts refused and uncounted.
+- A record that arrives after its session was closed is accepted, and the session is reported again as a new revision.
+- A restart is recognized only by a new boot number. A gateway that keeps its number is taken not to have restarted.
+- Nothing is ever removed, and each revision is saved whole. Once the disk is full, new records get `T`.
+- Anyone who can reach a port may use it, and that includes the operators' port.
+- 128 MB of memory is advice. The collector starts with less.
+- A new part or a new rival starts a session's wait afresh. A repeated or refused record doesn't, and nor does a settlement.
 - The wait is measured by the machine's clock, so a step forward counts as silence. If the clock is set back to before a session's latest record, that session's wait starts afresh.
 - A changed `--wait` applies to sessions that are already open.
-- For a minute (or the wait, if that's shorter) after the collector starts or answers any gateway with `T`, no session is abandoned, so that gateways can reconnect and send what they were holding. So while saves keep failing, only whole sessions are closed.
+- For a minute (or the wait, if that's shorter) after the collector starts or answers any gateway with `T`, no session is abandoned, so that gateways can reconnect and send what they were holding. So while saves keep failing, only whole sessions are closed. An unfinished session that a settlement opens again waits out that minute too.
 - A session that has every position up to its end is closed without waiting, even if a handover in it doesn't join up, since no later record could mend that.
-- A closed session that a new rival opens again gets the whole wait, even if it has every position.
+- A closed session that a new rival opens again gets the whole wait, even if it has every position, unless a settlement then finds it whole.
+- If a new rival comes between a settlement and its report, the report counts the chosen claim, but doesn't call it `settled`.
 - A session may be handed back to a gateway that has restarted since it left, with no gap. A gateway may hand over to itself, but a restart between those two records is a gap.
 - Records after one that ends the session are counted. They make it incomplete, and it gets the whole wait.
 - Only the accepted parts decide whether a session is complete. A rival never fills a gap, and only makes one by using up the session's room.
