@@ -4,15 +4,35 @@ import ./record { Part }
 
 const max_rivals = 100
 
-// The first part to arrive is the one that counts. A different one that comes later is its rival.
-pub type Slot { pub readonly accepted: Part, pub readonly rivals: List<Part> = [] }
+// A position's claims are numbered from 1, in order of arrival. One of them is accepted, and the
+// others are its rivals. That's the first, until an operator chooses.
+pub type Slot {
+  pub readonly accepted: Part,
+  pub readonly rivals: List<Part> = [],   // In order of arrival.
+  pub readonly counted: Int = 1,          // The accepted claim's number.
+  pub readonly is_settled: Bool = false,  // Whether an operator has chosen among all of these.
+} where 1 <= counted <= rivals.size + 1
+
 pub Slot is store.Row
 
 pub fn Slot.new(accepted: Part) -> Slot { Slot { accepted } }
 
-// Whether its rivals begin with all of the earlier slot's.
-pub fn Slot.has_rivals_of(self, earlier: Slot) -> Bool {
-  earlier.rivals.size <= @rivals.size and every i, rival in earlier.rivals { @rivals[i] == rival }
+pub fn Slot.claim_count(self) -> Int { @rivals.size + 1 }
+
+// Returns the claim that has this number.
+pub fn Slot.numbered(self, number: Int) -> Part {
+  require 1 <= number <= @claim_count()
+
+  if number == @counted { return @accepted }
+  @rivals[if number < @counted { number - 1 } else { number - 2 }]
+}
+
+pub fn Slot.claims(self) -> List<Part> { List.filled_by(@claim_count(), i => @numbered(i + 1)) }
+
+// Whether it has each of the earlier slot's claims, under the same number.
+pub fn Slot.has_claims_of(self, earlier: Slot) -> Bool {
+  earlier.rivals.size <= @rivals.size
+    and every number in 1..=earlier.claim_count() { @numbered(number) == earlier.numbered(number) }
 }
 
 pub type Offer = duplicate | new_rival | known_rival | too_many_rivals
@@ -20,7 +40,7 @@ pub type Offer = duplicate | new_rival | known_rival | too_many_rivals
 // Takes another part for this position.
 pub fn Slot.offer(edit self, part: Part) -> Offer {
   // What's counted never changes, and a repeat of it is never taken for an overlap.
-  claim @accepted == old @accepted
+  claim @accepted == old @accepted and @counted == old @counted
   claim (result is :duplicate) == (part == @accepted)
 
   // A different part is kept, once, as long as there's room.
@@ -28,9 +48,25 @@ pub fn Slot.offer(edit self, part: Part) -> Offer {
     == (part != @accepted and not (old @rivals).has(part) and old @rivals.size < max_rivals)
   claim @rivals == if result is :new_rival { old @rivals + [part] } else { old @rivals }
 
+  // Only a new rival puts a settled position back in dispute.
+  claim @is_settled == (old @is_settled and result is not :new_rival)
+
   if part == @accepted { return :duplicate }
   if @rivals.has(part) { return :known_rival }
   if @rivals.size >= max_rivals { return :too_many_rivals }
   @rivals.push(part)
+  @is_settled = false
   :new_rival
+}
+
+// Accepts the claim that has this number, and makes the others its rivals.
+pub fn Slot.choose(edit self, number: Int) {
+  require 1 <= number <= @claim_count()
+
+  claim @is_settled and @counted == number and @accepted == (old self).numbered(number)
+  claim @claim_count() == (old self).claim_count() and @has_claims_of(old self)
+
+  var rivals = @claims()
+  accepted = rivals.remove(number - 1)
+  self = Slot { accepted, rivals, counted: number, is_settled: true }
 }

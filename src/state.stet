@@ -62,20 +62,22 @@ pub State is saved_state.Stored {
   // These are proved of every change. They also run after each, and nothing is saved if one is
   // broken.
   fn rules(before: State, after: State, edit tx: saved_state.Tx) {
-    parts_are_kept = after.slots.all_changes(
-      before.slots,
-      (_, earlier, later) => earlier is none or earlier?.accepted == later?.accepted,
-    )
-    kept_parts = tx.keeps_rule("an accepted part is never changed or removed", parts_are_kept)
-    proved require kept_parts
-
-    rivals_are_kept = after.slots.all_changes(before.slots, (_, earlier, later) => {
+    claims_are_kept = after.slots.all_changes(before.slots, (_, earlier, later) => {
       held = earlier else return true
-      later is some(slot) and slot.has_rivals_of(held)
+      later is some(slot) and slot.has_claims_of(held)
     })
 
-    kept_rivals = tx.keeps_rule("a rival is never changed or removed", rivals_are_kept)
-    proved require kept_rivals
+    kept_claims = tx.keeps_rule("a claim is never changed, renumbered or removed", claims_are_kept)
+    proved require kept_claims
+
+    choices_are_kept = after.slots.all_changes(before.slots, (_, earlier, later) => {
+      held = earlier else return true
+      slot = later else return false
+      slot.accepted == held.accepted or (slot.is_settled and slot.rivals.size == held.rivals.size)
+    })
+
+    kept_choices = tx.keeps_rule("only a settlement changes which claim counts", choices_are_kept)
+    proved require kept_choices
 
     reports_are_appended = after.reports.all_changes(
       before.reports,

@@ -145,6 +145,24 @@ test "the store refuses to drop or replace a rival" {
   expect not is_allowed(state => state.slots.put((session, 1), slot))
 }
 
+test "the store lets another claim count only by a settlement, which can't renumber or add one" {
+  (first, second) = (part(1, 1, :released), part(1, 9, :released))
+  var slot = Slot(first)
+  _ = slot.offer(second)
+  slot.choose(2)
+  expect is_allowed(state => state.slots.put((session, 1), slot))
+
+  _ = slot.offer(part(1, 8, :released))
+  expect not is_allowed(state => state.slots.put((session, 1), slot))
+  slot.choose(3)
+  expect not is_allowed(state => state.slots.put((session, 1), slot))
+
+  var renumbered = Slot(second)
+  _ = renumbered.offer(first)
+  renumbered.choose(each(1, 2))
+  expect not is_allowed(state => state.slots.put((session, 1), renumbered))
+}
+
 test "the store refuses to skip a report's number, or to take one back" {
   expect is_allowed(state => {
     _ = state.receive_all([at(2, part(1, 2, :released))], 0)
