@@ -1,7 +1,8 @@
 // Compares the collector with a plain model that's written from SPEC.md and README.md, and shares
 // none of its logic.
 import ./record { ByteCount, Node, Part, Position, Reason, Record, SessionId }
-import ./state { Report, State }
+import ./samples
+import ./state { Report, Settlement, State, Verdict }
 import ./stitch { Gap, GapKind, Piece, Portion, Usage }
 import ./traffic { Network, Percent }
 import ./wire { Reply }
@@ -10,14 +11,24 @@ const wait = 3s
 
 // ## The model
 
-// All the distinct records of one session, in the order that they came.
-type History { records: List<Record> = [] }
+// All the distinct records of one session, and its settlements, in the order that they came.
+type History { records: List<Record> = [], settlements: List<Settlement> = [] }
 
 fn History.claims(self, position: Int) -> List<Part> {
   @records.filter(it => it.position == position).map(it => it.part)
 }
 
-fn History.counted(self, position: Int) -> Part { @claims(position)[0] }
+fn History.choice(self, position: Int) -> Int {
+  @settlements.last_where(it => it.position == position)?.choice else 1
+}
+
+fn History.part_at(self, position: Int) -> Part? { @claims(position).get(@choice(position) - 1) }
+
+fn History.counted(self, position: Int) -> Part { @part_at(position) else panic("it has a claim") }
+
+fn History.is_settled(self, position: Int) -> Bool {
+  @settlements.any(it => it.position == position and it.claim_count == @claims(position).size)
+}
 
 fn History.positions(self) -> List<Position> {
   Set.of(@records.map(it => it.position)).keys().sorted()
@@ -63,8 +74,8 @@ fn History.gaps(self) -> List<Gap> {
 
 // Whether this position and the next are in one unbroken run from one gateway.
 fn History.runs_on(self, position: Int) -> Bool {
-  here = @claims(position).first() else return false
-  here.reason is :time_limit | :volume_limit and @claims(position + 1).first()?.from == here.from
+  here = @part_at(position) else return false
+  here.reason is :time_limit | :volume_limit and @part_at(position + 1)?.from == here.from
 }
 
 fn History.portions(self) -> List<Portion> {
@@ -87,7 +98,7 @@ fn History.portions(self) -> List<Portion> {
 fn History.is_complete(self, id: SessionId) -> Bool {
   var gateway = id.gateway, boot: u32? = id.boot
   for position in 1..=@records.size {
-    part = @claims(position).first() else return false
+    part = @part_at(position) else return false
     if part.from.gateway != gateway or (boot is not none and boot != part.from.boot) {
       return false
     }
@@ -113,14 +124,17 @@ fn History.usage(self, id: SessionId) -> Usage {
     portions: @portions(),
     gaps: @gaps(),
     overlaps: @positions().filter(n => @claims(n).size > 1).map(position => {
-      Piece { position, accepted: @counted(position), rivals: @claims(position)[1..] }
+      accepted = @counted(position)
+      rivals = @claims(position).filter(part => part != accepted)
+      Piece { position, accepted, rivals, is_settled: @is_settled(position) }
     }),
   }
 }
 
 type Model {
   histories: Map<SessionId, History> = Map(),
-  deadlines: Map<SessionId, Moment> = Map(),  // When each open session is to be closed.
+  heard_at: Map<SessionId, Moment> = Map(),    // When each session's last new record came.
+  deadlines: Map<SessionId, Moment?> = Map(),  // When each open one's wait is over, if it waits.
   reports: List<Report> = [],
 }
 
@@ -132,22 +146,40 @@ fn Model.receive(edit self, record: Record, now: Moment) -> Reply {
     history.records.push(record)
 
     // A rival doesn't delay a session that's about to be closed whole.
-    is_prompt = if claims.is_empty() { history.has_all() } else { @deadlines.get(id) == now }
-    @deadlines[id] = if is_prompt { now } else { now + wait }
+    was_prompt = @deadlines.has(id) and @deadlines[id] is none
+    is_prompt = if claims.is_empty() { history.has_all() } else { was_prompt }
+    @deadlines[id] = if is_prompt { none } else { now + wait }
+    @heard_at[id] = now
   }
 
   if claims.is_empty() {
     :accepted
-  } else if claims[0] == record.part {
+  } else if history.counted(record.position) == record.part {
     :duplicate
   } else {
     :overlap
   }
 }
 
+fn Model.settle(edit self, settlement: Settlement) -> Verdict {
+  Settlement { session, position, choice, claim_count } = settlement
+  edit history = @histories.get(session) else return :no_such_session
+  claims = history.claims(position)
+  if claims.size < 2 { return :no_overlap }
+  if claims.size != claim_count { return :changed }
+  if choice == 0 or choice > claim_count { return :no_such_claim }
+
+  if history.settlements.filter(it => it.position == position).last() != settlement {
+    history.settlements.push(settlement)
+    @deadlines[session] = if history.has_all() { none } else { @heard_at[session] + wait }
+  }
+
+  :ok
+}
+
 // Returns the new reports, in the order of their sessions.
 fn Model.close_due(edit self, now: Moment) -> List<Report> {
-  due = @deadlines.keys().filter(id => @deadlines[id] <= now).sorted()
+  due = @deadlines.keys().filter(id => (@deadlines[id] else now) <= now).sorted()
   @deadlines.retain((id, _) => not due.has(id))
   reports = due.map(id => {
     earlier = @reports.filter(report => report.session == id)
@@ -172,6 +204,22 @@ type Trial { state: State = State(), model: Model = Model {}, now: Moment = Mome
 
 fn Trial.send(edit self, record: Record) {
   expect @state.receive(record, @now) == @model.receive(record, @now)
+}
+
+fn Trial.settle(edit self, settlement: Settlement) {
+  expect @state.settle(settlement) == @model.settle(settlement)
+}
+
+// Settles in favor of a record that has been sent.
+fn Trial.choose(edit self, record: Record) {
+  claims = @model.histories[record.session].claims(record.position)
+  index = claims.find(record.part) else panic("it was sent")
+  @settle(Settlement {
+    session: record.session,
+    position: u32(record.position),
+    choice: u32(index + 1),
+    claim_count: u32(claims.size),
+  })
 }
 
 fn Trial.tick(edit self) {
@@ -213,10 +261,21 @@ data Draw {
   closing: Closing,
 }
 
-type Step = send(Draw) | resend(back: Four) | tick
+type Few = u32 where it <= 3
+
+type Step =
+  | send(Draw)
+  | resend(back: Four)
+  | choose(back: Four)
+  | settle(session: Session, position: Few, choice: Few, claim_count: Few)
+  | tick
+
+fn Session.id(self) -> SessionId {
+  SessionId { gateway: @gateway, boot: @boot, number: @number }
+}
 
 fn Draw.record(self, sent: [Record]) -> Record {
-  session = SessionId { gateway: @session.gateway, boot: @session.boot, number: @session.number }
+  session = @session.id()
   position: Position = match @place {
     :early(n) => n
     :anywhere(n) => n
@@ -245,6 +304,14 @@ test "every reply and every report is the model's, and comes at the same time" (
     record = match step {
       :send(draw) => draw.record(sent)
       :resend(back) => sent.get(sent.size - back) else continue
+      :choose(back) => {
+        trial.choose(sent.get(sent.size - back) else continue)
+        continue
+      }
+      :settle(session, position, choice, claim_count) => {
+        trial.settle(Settlement { session: session.id(), position, choice, claim_count })
+        continue
+      }
       :tick => {
         trial.tick()
         continue
@@ -256,6 +323,28 @@ test "every reply and every report is the model's, and comes at the same time" (
   }
 
   trial.wait_out()
+}
+
+// Drawn settlements seldom move the end of a session that has every position. Here each of three
+// positions has one claim that ends the session and one that doesn't, and either may come first.
+test "however three settlements move a session's end, it's reported as the model says" {
+  (firsts_that_end, pause) = (each(0..8), each(0, 1, 3))
+  records = List.filled_by(6, i => {
+    does_end = ((firsts_that_end >> (i / 2)) & 1) != i % 2
+    samples.at(i / 2 + 1, samples.part(1, 1 << i, if does_end { :dropped } else { :time_limit }))
+  })
+
+  for choices in 0..6 * 6 * 6 {
+    var trial = Trial {}
+    for record in records { trial.send(record) }
+    for chosen in [choices % 6, choices / 6 % 6, choices / 36] {
+      for _ in 0..pause { trial.tick() }
+      trial.choose(records[chosen])
+    }
+
+    for record in records { trial.send(record) }
+    trial.wait_out()
+  }
 }
 
 // Drawn records seldom join up for long, but a simulated network's do.

@@ -5,7 +5,7 @@ import ./record { max_records_per_session, Position, Reason }
 pub type Status =
   | waiting  // More records may come, so it stays open until it has been silent for the wait.
   | ready    // It has every record up to its end, so there's nothing to wait for.
-  | closed   // Its latest report has all of its records.
+  | closed   // Its latest report has all of its records and settlements.
 
 pub type Progress {
   pub readonly status: Status = :waiting,
@@ -13,7 +13,7 @@ pub type Progress {
   pub readonly part_count: Int = 0,
   pub readonly rival_count: Int = 0,
   last_position: Int = 0,
-  first_end: Position? = none,  // The lowest position whose part ends the session.
+  pub readonly first_end: Position? = none,  // The lowest position whose part ends the session.
   pub readonly latest_report: Reported = Reported {},
 }
 
@@ -24,9 +24,8 @@ pub data Reported { revision: Int = 0, up: Int = 0, down: Int = 0 }
 
 pub fn Progress.new(now: Moment) -> Progress { Progress { heard_at: now } }
 
-// These let validity.stet compare the private fields with the saved parts.
+// This lets validity.stet compare a private field with the saved parts.
 pub spec fn Progress.highest_position(self) -> Int { @last_position }
-pub spec fn Progress.earliest_end(self) -> Position? { @first_end }
 
 pub fn Progress.record_count(self) -> Int { @part_count + @rival_count }
 
@@ -49,11 +48,20 @@ pub fn Progress.add_part(edit self, position: Position, reason: Reason, now: Mom
   @part_count += 1
   @last_position = max(@last_position, position)
   if reason.ends_session() { @first_end = min(@first_end else position, position) }
+  @heard_at = now
+  @open()
+}
 
+// Notes a settlement, which may have moved the session's end. It doesn't restart the wait.
+pub fn Progress.settle(edit self, first_end: Position?) {
+  @first_end = first_end
+  @open()
+}
+
+fn Progress.open(edit self) {
   // The positions are distinct, so there's no hole if there are as many as the highest.
   has_all = @part_count == @last_position and @first_end == @last_position
   @status = if has_all { :ready } else { :waiting }
-  @heard_at = now
 }
 
 pub fn Progress.add_rival(edit self, now: Moment) {

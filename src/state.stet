@@ -1,5 +1,5 @@
 // The stored data, and the rules that every change to it has to follow.
-part validity
+part settling, validity
 
 import json { Json }
 import server/saved_state
@@ -283,6 +283,7 @@ spec fn are_pieces_of(pieces: [Piece], id: SessionId, slots: Slots) -> Bool {
     slots.row((id, piece.position)) is some(slot)
       and slot.accepted == piece.accepted
       and slot.rivals == piece.rivals
+      and slot.is_settled == piece.is_settled
   }
 
   has_all = every position: Position {
@@ -452,5 +453,10 @@ fn State.pieces_of(self, id: SessionId) -> List<Piece> {
     }
   }
 
-  rows.map(((key, slot)) => Piece { position: key.1, accepted: slot.accepted, rivals: slot.rivals })
+  rows.map(((key, slot)) => Piece {
+    position: key.1,
+    accepted: slot.accepted,
+    rivals: slot.rivals,
+    is_settled: slot.is_settled,
+  })
 }

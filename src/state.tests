@@ -116,6 +116,13 @@ test "a sweep stops after a large session, and the next one goes on" {
   expect [0, 1, 2].map(_ => state.close_due(second(101), wait)) == [1, 1, 0]
 }
 
+test "a settlement uses none of a session's room" {
+  var state = State {}
+  _ = state.receive_all([at(1, part(1, 1, :released)), at(1, part(1, 9, :released))], 0)
+  expect state.settle(Settlement { session, position: 1, choice: 2, claim_count: 2 }) == :ok
+  expect state.sessions.get(session)?.record_count() == 2
+}
+
 // Returns whether the rules allow this edit to a State with one closed session, which has a rival.
 fn is_allowed(make_edit: fn(edit State)) -> Bool {
   var before = State {}

@@ -3,8 +3,18 @@ import json { Json }
 import ./record { max_records_per_session, Node, Part, Position, Reason }
 
 // The part that was accepted for a position, and any others that were claimed for it.
-pub data Piece { position: Position, accepted: Part, rivals: List<Part> = [] }
-pub Piece is Json
+pub data Piece {
+  position: Position,
+  accepted: Part,
+  rivals: List<Part> = [],
+  is_settled: Bool = false,
+}
+
+// `"settled":false` mustn't be written, or reports from before there were settlements would change.
+pub Piece is Json {
+  is_settled as "settled"
+  omits_defaults = true
+}
 
 // An unbroken run of records from one gateway.
 pub data Portion { from: Node, first: Position, last: Position, up: Int, down: Int, reason: Reason }

@@ -134,9 +134,9 @@ spec fn describes(progress: Progress, id: SessionId, slots: Slots) -> Bool {
   last = progress.highest_position()
   progress.part_count == parts_through(slots, id, last)
     and (every position: Position { position <= last or slots.row((id, position)) is none })
-    and (if progress.earliest_end() is some(end) { ends_at(slots, id, end) } else { true })
+    and (if progress.first_end is some(end) { ends_at(slots, id, end) } else { true })
     and (progress.status is not :ready
-      or (progress.part_count == last and progress.earliest_end() is some(end) and end == last))
+      or (progress.part_count == last and progress.first_end is some(end) and end == last))
 }
 
 spec fn State.counts_parts(self) -> Bool {
@@ -187,7 +187,7 @@ proof fn ready_session_has_all(progress: Progress, id: SessionId, slots: Slots) 
 
   if describes(progress, id, slots)
       and progress.status is :ready
-      and progress.earliest_end() is some(end) {
+      and progress.first_end is some(end) {
     full_count_has_no_hole(slots, id, end)
   }
 }

@@ -1,0 +1,42 @@
+// An operator's choice among a position's claims.
+part of state
+
+// It chooses claim number `choice`, of the `claim_count` that the operator saw.
+pub data Settlement { session: SessionId, position: u32, choice: u32, claim_count: u32 }
+
+// Operators are sent these names.
+pub type Verdict = ok | no_such_session | no_overlap | changed | no_such_claim
+
+pub fn State.settle(edit self, settlement: Settlement) -> Verdict {
+  id = settlement.session
+  var progress = @sessions.get(id) else return :no_such_session
+  position = Position.of(settlement.position) else return :no_overlap
+  var slot = @slots.get((id, position)) else return :no_overlap
+  if slot.claim_count() < 2 { return :no_overlap }
+  if slot.claim_count() != settlement.claim_count { return :changed }
+  if not (1 <= settlement.choice <= slot.claim_count()) { return :no_such_claim }
+  if slot.is_settled and slot.counted == settlement.choice { return :ok }
+
+  slot.choose(settlement.choice)
+  @slots.put((id, position), slot)
+
+  // The session's other slots are only read if it has just lost its first end.
+  var first_end = progress.first_end
+  if slot.accepted.reason.ends_session() {
+    first_end = min(first_end else position, position)
+  } else if first_end == position {
+    first_end = @first_end_of(id)
+  }
+
+  progress.settle(first_end)
+  @sessions.put(id, progress)
+  :ok
+}
+
+fn State.first_end_of(self, id: SessionId) -> Position? {
+  for row in @slots.all().under(id) {
+    if row.value().accepted.reason.ends_session() { return row.key().1 }
+  }
+
+  none
+}
