@@ -10,6 +10,7 @@ import server/saved_state
 import server/saved_state_disk
 import ./closer { LatestOutage, Outages }
 import ./gateways
+import ./operators
 import ./readers
 import ./simulator
 import ./state { database }
@@ -23,10 +24,11 @@ type Command is cli.Cli =
   | simulate(Simulate)  // send a collector the records of some made-up gateways
 
 data Serve {
-  gateways: net.Address,  // where gateways send records
-  readers: net.Address,   // where readers collect sessions
-  wait: Wait = 1h,        // how long an unfinished session may be silent before it's closed
-  data: cli.File?,        // the folder that holds what's saved (data by default)
+  gateways: net.Address,    // where gateways send records
+  readers: net.Address,     // where readers collect sessions
+  operators: net.Address?,  // where operators settle overlapping claims (nowhere by default)
+  wait: Wait = 1h,          // how long an unfinished session may be silent before it's closed
+  data: cli.File?,          // the folder that holds what's saved (data by default)
 }
 
 data Simulate {
@@ -62,6 +64,18 @@ fn serve_readers(address: net.Address) {
   if not has_listened { tasks.quit(1) }
 }
 
+fn serve_operators(address: net.Address) {
+  has_listened = listener.serve(
+    address.host,
+    address.port,
+    readers.options,
+    port => Console.line("listening for operators on {address.line_with_port(port)}"),
+    connection => operators.handle_connection(edit connection),
+    readers.send_goodbye,
+  )
+  if not has_listened { tasks.quit(1) }
+}
+
 fn serve(options: Serve) {
   system.private_file_modes()  // so that this machine's other users can't read what it saves
   folder: Path = options.data?.path() else "data"
@@ -71,6 +85,7 @@ fn serve(options: Serve) {
         _ = tasks.all(
           () => serve_gateways(options.gateways, options.wait),
           () => serve_readers(options.readers),
+          () => if options.operators is some(address) { serve_operators(address) },
         )
       }
     })

@@ -6,8 +6,9 @@ import server/scenarios {
   wait, write_bytes,
 }
 import ./record { Record, SessionId }
-import ./samples { at, part, session }
+import ./samples { at, part, session, summary }
 import ./state { Report }
+import ./stitch { Piece }
 import ./wire
 
 with scenarios
@@ -427,5 +428,201 @@ test "whatever fails, a report that a reader has seen keeps its number and its w
     for page in pages {
       if page.starts_with("\{") { expect published.starts_with(page.cut_text("\nend").0) }
     }
+  })
+}
+
+// ## Operators
+
+fn with_operators(silence: Str, scenario: fn()) {
+  with_options(["--operators", "127.0.0.1:9001", "--wait", silence], scenario)
+}
+
+// Sends an operator's request on a new connection.
+fn operate(request: Str, operator: Str = "operator") -> Text {
+  connect_to(operator, 9001)
+  reply = send_bytes(operator, "{request}\n")
+  close(operator)
+  reply
+}
+
+fn summaries() -> List<Text> { collect_all().map(summary) }
+
+// The old gateway's stale record for position 2 comes before the new gateway's true one.
+const stale = part(1, 0, :dropped)
+const genuine = part(2, 5000, :time_limit)
+
+const underbilled: List<Record> = [
+  at(1, part(1, 10, :handover(2))),
+  at(2, stale),
+  at(2, genuine),
+  at(3, part(2, 20, :released)),
+]
+
+fn with_underbilled_session(scenario: fn()) {
+  with_operators("2s", () => {
+    expect send("a", underbilled) == "AAOA"
+    wait(3s)
+    expect summaries() == ["revision 1 incomplete 30 +30"]
+    scenario()
+  })
+}
+
+test "a settlement puts a session right, and a new rival calls for another" {
+  with_underbilled_session(() => {
+    expect operate("settle 1 1 7 2 2 of 2") == "ok\n"
+    wait(1s)
+    second = collect_all()[1]
+    expect summary(second) == "revision 2 complete 5030 +5000" and second.added_down == 50_000
+    expect second.usage.overlaps
+      == [Piece { position: 2, accepted: genuine, rivals: [stale], is_settled: true }]
+    expect ask("collect 1\n").contains(`"reason":"dropped"}],"settled":true}]}}`)
+
+    expect operate("settle 1 1 7 2 2 of 2") == "ok\n"
+    expect send("a", underbilled) == "DODD"
+    wait(5s)
+    expect collect_all().size == 2
+
+    expect send("a", [at(2, part(2, 4000, :time_limit))]) == "O"
+    expect operate("settle 1 1 7 2 2 of 2") == "error changed\n"
+    wait(3s)
+    expect summaries()[2..] == ["revision 3 complete 5030 +0"]
+    expect not ask("collect 2\n").contains("settled")
+
+    expect operate("settle 1 1 7 2 3 of 3") == "ok\n"
+    wait(1s)
+    fourth = collect_all()[3]
+    expect summary(fourth) == "revision 4 complete 4030 -1000" and fourth.added_down == -10_000
+    expect fourth.usage.overlaps[0].rivals == [stale, genuine]
+  })
+}
+
+test "a session whose end is settled away is open until it has another" {
+  with_operators("1h", () => {
+    id = SessionId { ..session, number: 8 }
+    records = [
+      at(2, part(1, 0, :dropped), of: id),
+      at(2, part(1, 7, :time_limit), of: id),
+      at(1, part(1, 1, :time_limit), of: id),
+    ]
+    expect send("a", records) == "AOA"
+    wait(1s)
+    expect operate("settle 1 1 8 2 2 of 2") == "ok\n"
+    wait(2m)
+    expect summaries() == ["revision 1 complete 1 +1"]
+
+    expect send("a", [at(3, part(1, 2, :released), of: id)]) == "A"
+    wait(1s)
+    expect summaries()[1..] == ["revision 2 complete 10 +9"]
+  })
+}
+
+test "confirming an abandoned session's claim brings a report, with no second wait" {
+  with_operators("1h", () => {
+    id = SessionId { ..session, number: 9 }
+    expect send("a", [5, 6].map(up => at(1, part(1, up, :time_limit), of: id))) == "AO"
+    wait(1h + 1s)
+    expect summaries() == ["revision 1 incomplete 5 +5"]
+    expect operate("settle 1 1 9 1 1 of 2") == "ok\n"
+    wait(1s)
+    expect summaries()[1..] == ["revision 2 incomplete 5 +0"]
+    expect ask("collect 1\n").contains(`"settled":true`)
+  })
+}
+
+test "a refused request changes nothing, and leaves an operator's connection open" {
+  with_underbilled_session(() => {
+    most = "4294967295"
+    connect_to("operator", 9001)
+    for (request, error) in [
+      ("settle 1 2 7 2 2 of 2", "no_such_session"),
+      ("settle 1 2 7 0 0 of 0", "no_such_session"),
+      ("settle 1 1 7 0 1 of 2", "no_overlap"),
+      ("settle 1 1 7 1 1 of 1", "no_overlap"),
+      ("settle 1 1 7 9 1 of 2", "no_overlap"),
+      ("settle 1 1 7 2 3 of 3", "changed"),
+      ("settle 1 1 7 2 0 of 1", "changed"),
+      ("settle 1 1 7 2 0 of 2", "no_such_claim"),
+      ("settle 1 1 7 2 3 of 2", "no_such_claim"),
+      ("settle {most} {most} {most} {most} {most} of {most}", "no_such_session"),
+    ] {
+      reply = write_bytes("operator", "{request}\n", 1s)
+      expect reply.bytes() == "error {error}\n" and not reply.is_closed()
+    }
+
+    wait(3s)
+    expect collect_all().size == 1
+  })
+}
+
+test "a bad line ends an operator's connection, and no other port takes a settlement" {
+  with_underbilled_session(() => {
+    settlement = "settle 1 1 7 2 2 of 2"
+    for line in [
+      "",
+      "collect 0",
+      "settle 1 1 7 2 2",
+      "settle 1 1 7 2 2 in 2",
+      "settle 1 1 7 2 +2 of 2",
+      "settle 1 1 7 2 -1 of 2",
+      "settle 1 1 7 2 4294967298 of 2",
+      "{settlement} ",
+      "{settlement} 2",
+      "x".repeat(200),
+    ] {
+      expect operate("{line}\n{settlement}") == "error bad_request\n"
+    }
+
+    expect ask("{settlement}\n") == "error bad_request\n"
+    expect send_bytes("b", "{settlement}\n") == "?"
+    expect send("a", underbilled) == "DDOD"
+  })
+}
+
+test "there's no port for operators unless it's asked for" {
+  with_server(() => { expect operate("settle 1 1 7 2 2 of 2") == "" })
+}
+
+test "a settlement that can't be saved isn't acknowledged" {
+  with_underbilled_session(() => {
+    set_disk_fault(:full)
+    expect operate("settle 1 1 7 2 2 of 2\nsettle 1 1 7 1 1 of 1") == "error try_later\n"
+    set_disk_fault(:ok)
+    expect operate("settle 1 1 7 2 2 of 2") == "ok\n"
+  })
+}
+
+test "whatever fails, a settlement that got `ok` is kept, and is reported once" {
+  with_underbilled_session(() => {
+    // One of the two is a repeat, which mustn't be acknowledged before the other is on disk.
+    replies = simulate(() => {
+      tasks.map_index(2, i => operate("settle 1 1 7 2 2 of 2", "operator-{i}"))
+    })
+
+    power_loss()
+    start([])
+    if not replies.has("ok\n") { expect operate("settle 1 1 7 2 2 of 2") == "ok\n" }
+    wait(5s)
+    expect summaries()[1..] == ["revision 2 complete 5030 +5000"]
+  })
+}
+
+test "when two operators and a new rival race, the claim that counts is one that got `ok`" {
+  with_underbilled_session(() => {
+    (second, third, rival) = simulate(
+      only: [],
+      () => tasks.all(
+        () => operate("settle 1 1 7 2 2 of 2", "ann"),
+        () => operate("settle 1 1 7 2 3 of 3", "bo"),
+        () => send("b", [at(2, part(2, 4000, :time_limit))]),
+      ),
+    )
+
+    expect rival == "O" and [second, third].all(reply => reply is "ok\n" | "error changed\n")
+    wait(3s)
+    up = 30 + if third == "ok\n" { 4000 } else if second == "ok\n" { 5000 } else { 0 }
+    reports = collect_all()
+    latest = reports[reports.size - 1].usage
+    expect latest.up == up and reports.sum(report => report.added_up) == up
+    expect latest.overlaps[0].is_settled == (third == "ok\n")
   })
 }

@@ -4,8 +4,13 @@ part of state
 // It chooses claim number `choice`, of the `claim_count` that the operator saw.
 pub data Settlement { session: SessionId, position: u32, choice: u32, claim_count: u32 }
 
-// Operators are sent these names.
-pub type Verdict = ok | no_such_session | no_overlap | changed | no_such_claim
+pub table Verdict | line: Str {
+  ok              | "ok\n"
+  no_such_session | "error no_such_session\n"
+  no_overlap      | "error no_overlap\n"
+  changed         | "error changed\n"
+  no_such_claim   | "error no_such_claim\n"
+}
 
 pub fn State.settle(edit self, settlement: Settlement) -> Verdict {
   id = settlement.session

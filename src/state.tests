@@ -1,4 +1,4 @@
-import ./samples { at, part, session }
+import ./samples { at, part, session, summary }
 
 const wait = 100s
 
@@ -13,11 +13,6 @@ fn State.sweep(edit self, time: Int) -> List<Report> {
   seen = @report_count
   while @close_due(second(time), wait) > 0 {}
   @reports.all().after(seen).values()
-}
-
-fn summary(report: Report) -> Text {
-  verdict = if report.usage.is_complete { "complete" } else { "incomplete" }
-  "revision {report.revision} {verdict} {report.usage.up} +{report.added_up}"
 }
 
 test "a session is closed as soon as it has all its records, in whatever order" {

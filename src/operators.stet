@@ -1,0 +1,67 @@
+// Handles an operator's connection, which has the same options and farewells as a reader's.
+import error
+import server/listener
+import server/rules
+import server/saved_state
+import ./record { SessionId }
+import ./state { database, Settlement, State, Verdict }
+
+const max_line_size = 128  // A `settle` of the largest numbers takes 75.
+
+type Request = settle(Settlement)
+
+pub fn handle_connection(edit connection: listener.Connection) {
+  loop {
+    connection.mark_idle()  // A shutdown doesn't wait for a connection that is between requests.
+
+    // A bad line closes the connection, since the client may be speaking some other protocol.
+    request = parse_request(connection.read_line(max_line_size))
+      else return connection.send("error bad_request\n")
+
+    answer(edit connection, request) catch error.Error(e) {
+      Log.line("can't answer an operator: {e}")
+      return connection.send("error try_later\n")
+    }
+
+    connection.flush()  // The next request may wait for the disk.
+  }
+}
+
+fn parse_request(line: [u8]) -> Request? {
+  match (try line.utf8()).split(' ').list() {
+    ["settle", gateway, boot, number, position, choice, "of", claim_count] => :settle(Settlement {
+      session: try parse_session(gateway, boot, number),
+      position: try parse_number(position),
+      choice: try parse_number(choice),
+      claim_count: try parse_number(claim_count),
+    })
+    else => none
+  }
+}
+
+fn parse_session(gateway: Str, boot: Str, number: Str) -> SessionId? {
+  SessionId {
+    gateway: try parse_number(gateway),
+    boot: try parse_number(boot),
+    number: try parse_number(number),
+  }
+}
+
+fn parse_number(word: Str) -> u32? { u32.of(try word.parse_digits(10)) }
+
+fn answer(edit connection: listener.Connection, request: Request) {
+  match request {
+    :settle(settlement) => settle(edit connection, settlement)
+  }
+}
+
+fn settle(edit connection: listener.Connection, settlement: Settlement) {
+  // An operator is only sent the verdict of a change that has just succeeded.
+  claim before listener.Connection.send(_, bytes) {
+    last saved_state.Database<State>.change<Verdict> returned verdict
+      and bytes == verdict.line.bytes
+  }
+
+  verdict = database.change(rules.no_caller(), (state, _) => state.settle(settlement))
+  connection.send(verdict.line)
+}
