@@ -5,9 +5,9 @@ import server/scenarios {
   checkpoint, close, connect_to, kill, move_clock, power_loss, send_sigterm, set_disk_fault, start,
   wait, write_bytes,
 }
-import ./record { Record, SessionId }
+import ./record { Position, Record, SessionId }
 import ./samples { at, part, session, summary }
-import ./state { Report }
+import ./state { Dispute, Report }
 import ./stitch { Piece }
 import ./wire
 
@@ -445,6 +445,13 @@ fn operate(request: Str, operator: Str = "operator") -> Text {
   reply
 }
 
+fn list_disputes(request: Str = "disputes") -> List<Dispute> {
+  page = operate(request)
+  lines = page.lines()
+  expect lines.last() == "end"
+  lines[..lines.size - 1].map(line => json.decode<Dispute>(line))
+}
+
 fn summaries() -> List<Text> { collect_all().map(summary) }
 
 // The old gateway's stale record for position 2 comes before the new gateway's true one.
@@ -469,6 +476,14 @@ fn with_underbilled_session(scenario: fn()) {
 
 test "a settlement puts a session right, and a new rival calls for another" {
   with_underbilled_session(() => {
+    expect operate("disputes")
+      == [
+        `{"session":{"gateway":1,"boot":1,"number":7},"position":2,"counted":1,"claims":[`,
+        `{"from":{"gateway":1,"boot":1},"up":0,"down":0,"reason":"dropped"},`,
+        `{"from":{"gateway":2,"boot":1},"up":5000,"down":50000,"reason":"time_limit"}]}`,
+        "\nend\n",
+      ].join("")
+
     expect operate("settle 1 1 7 2 2 of 2") == "ok\n"
     wait(1s)
     second = collect_all()[1]
@@ -476,6 +491,7 @@ test "a settlement puts a session right, and a new rival calls for another" {
     expect second.usage.overlaps
       == [Piece { position: 2, accepted: genuine, rivals: [stale], is_settled: true }]
     expect ask("collect 1\n").contains(`"reason":"dropped"}],"settled":true}]}}`)
+    expect operate("disputes") == "end\n"
 
     expect operate("settle 1 1 7 2 2 of 2") == "ok\n"
     expect send("a", underbilled) == "DODD"
@@ -483,6 +499,9 @@ test "a settlement puts a session right, and a new rival calls for another" {
     expect collect_all().size == 2
 
     expect send("a", [at(2, part(2, 4000, :time_limit))]) == "O"
+    expect list_disputes()
+        .map(it => (it.position, it.counted, it.claims.map(claimed => claimed.up)))
+      == [(2, 2, [0, 5000, 4000])]
     expect operate("settle 1 1 7 2 2 of 2") == "error changed\n"
     wait(3s)
     expect summaries()[2..] == ["revision 3 complete 5030 +0"]
@@ -529,6 +548,48 @@ test "confirming an abandoned session's claim brings a report, with no second wa
   })
 }
 
+test "disputes come a hundred at a time" {
+  with_operators("1h", () => {
+    id = SessionId { ..session, number: 10 }
+    records = List.filled_by(500, i => at(2 + i / 2, part(1, i, :time_limit), of: id))
+    expect send("a", records) == "AO".repeat(250)
+    for (request, first, count) in [
+      ("disputes", 2, 100),
+      ("disputes 1 1 10 0", 2, 100),
+      ("disputes 1 1 10 101", 102, 100),
+      ("disputes 1 1 10 201", 202, 50),
+      ("disputes 1 1 11 0", 0, 0),
+    ] {
+      expect list_disputes(request).map(it => it.position) == List.filled_by(count, i => first + i)
+    }
+  })
+}
+
+test "disputes are ordered by gateway, boot, number and position, and go on from any of them" {
+  with_operators("1h", () => {
+    numbers: [u32] = [2, 0xffff_ffff]
+    places = List.filled_by(16, i => {
+      id = SessionId {
+        gateway: numbers[i / 8],
+        boot: numbers[i / 4 % 2],
+        number: numbers[i / 2 % 2],
+      }
+
+      (id, Position(numbers[i % 2]))
+    })
+
+    for up in [1, 2] {
+      _ = send("a", places.reversed().map(((id, n)) => at(n, part(1, up, :time_limit), of: id)))
+    }
+
+    expect list_disputes("disputes 0 0 0 0").map(it => (it.session, it.position)) == places
+    for i, (id, position) in places {
+      later = list_disputes("disputes {id.gateway} {id.boot} {id.number} {position}")
+      expect later.map(it => (it.session, it.position)) == places[i + 1..]
+    }
+  })
+}
+
 test "a refused request changes nothing, and leaves an operator's connection open" {
   with_underbilled_session(() => {
     most = "4294967295"
@@ -560,6 +621,9 @@ test "a bad line ends an operator's connection, and no other port takes a settle
     for line in [
       "",
       "collect 0",
+      "disputes ",
+      "disputes 1 1 7",
+      "disputes 1 1 7 4294967296",
       "settle 1 1 7 2 2",
       "settle 1 1 7 2 2 in 2",
       "settle 1 1 7 2 +2 of 2",

@@ -2,7 +2,7 @@
 // none of its logic.
 import ./record { ByteCount, Node, Part, Position, Reason, Record, SessionId }
 import ./samples
-import ./state { Report, Settlement, State, Verdict }
+import ./state { Dispute, Report, Settlement, State, Verdict }
 import ./stitch { Gap, GapKind, Piece, Portion, Usage }
 import ./traffic { Network, Percent }
 import ./wire { Reply }
@@ -177,6 +177,17 @@ fn Model.settle(edit self, settlement: Settlement) -> Verdict {
   :ok
 }
 
+fn Model.disputes(self) -> List<Dispute> {
+  @histories.keys().sorted().flat_map(session => {
+    history = @histories[session]
+    history.positions().filter_map(position => {
+      claims = history.claims(position)
+      if claims.size < 2 or history.is_settled(position) { return none }
+      some(Dispute { session, position, counted: history.choice(position), claims })
+    })
+  })
+}
+
 // Returns the new reports, in the order of their sessions.
 fn Model.close_due(edit self, now: Moment) -> List<Report> {
   due = @deadlines.keys().filter(id => (@deadlines[id] else now) <= now).sorted()
@@ -229,6 +240,7 @@ fn Trial.tick(edit self) {
   published = @state.reports.all().after(seen).values()
   expect published.sorted_by(report => report.session) == @model.close_due(@now)
   expect closed == published.size and @state.report_count == @model.reports.size
+  expect @state.disputes(none) == @model.disputes().first_items(100)
 }
 
 fn Trial.wait_out(edit self) {

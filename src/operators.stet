@@ -3,12 +3,17 @@ import error
 import server/listener
 import server/rules
 import server/saved_state
+import server/store
+import ./page_text
 import ./record { SessionId }
 import ./state { database, Settlement, State, Verdict }
 
 const max_line_size = 128  // A `settle` of the largest numbers takes 75.
 
-type Request = settle(Settlement)
+// A page of disputes has up to 10,100 claims, which are each held twice and in their saved form.
+const memory_per_page = 2 << 20
+
+type Request = disputes(after: (SessionId, u32)?) | settle(Settlement)
 
 pub fn handle_connection(edit connection: listener.Connection) {
   loop {
@@ -29,6 +34,9 @@ pub fn handle_connection(edit connection: listener.Connection) {
 
 fn parse_request(line: [u8]) -> Request? {
   match (try line.utf8()).split(' ').list() {
+    ["disputes"] => :disputes(none)
+    ["disputes", gateway, boot, number, position] =>
+      :disputes((try parse_session(gateway, boot, number), try parse_number(position)))
     ["settle", gateway, boot, number, position, choice, "of", claim_count] => :settle(Settlement {
       session: try parse_session(gateway, boot, number),
       position: try parse_number(position),
@@ -51,8 +59,15 @@ fn parse_number(word: Str) -> u32? { u32.of(try word.parse_digits(10)) }
 
 fn answer(edit connection: listener.Connection, request: Request) {
   match request {
+    :disputes(after) => send_disputes(edit connection, after)
     :settle(settlement) => settle(edit connection, settlement)
   }
+}
+
+fn send_disputes(edit connection: listener.Connection, after: (SessionId, u32)?) {
+  connection.reserve_memory(memory_per_page)
+  disputes = store.read_state(database.state(), state => state.disputes(after))
+  page_text.write_disputes(disputes, text => connection.send(text))
 }
 
 fn settle(edit connection: listener.Connection, settlement: Settlement) {

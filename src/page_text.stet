@@ -1,7 +1,7 @@
-// Writes a page of reports for a reader. One report can be 22 MB of JSON, so the text is handed on
-// a chunk at a time, and is never held whole.
+// Writes the JSON that readers and operators are sent. One session's usage can be 22 MB of it, so
+// the text is handed on a chunk at a time, and is never held whole.
 import json { Encoder, Json }
-import ./state { Report }
+import ./state { Dispute, Report }
 
 const chunk_size = 64 << 10
 
@@ -9,13 +9,21 @@ const chunk_size = 64 << 10
 pub fn write<E>(reports: [(Int, Report)], last: Int, send: fn(Str) fails E) {
   var unsent = ""
   for (number, report) in reports {
-    write_report(number, report, text => {
-      unsent.add(text)
-      if unsent.size >= chunk_size { send(replace(edit unsent, "")) }
-    })
+    write_report(number, report, text => add_to_chunk(edit unsent, text, send))
   }
 
   send("{unsent}end {last}\n")
+}
+
+pub fn write_disputes<E>(disputes: [Dispute], send: fn(Str) fails E) {
+  var unsent = ""
+  for dispute in disputes { add_to_chunk(edit unsent, "{json.encode(dispute)}\n", send) }
+  send("{unsent}end\n")
+}
+
+fn add_to_chunk<E>(edit unsent: Text, text: Str, send: fn(Str) fails E) {
+  unsent.add(text)
+  if unsent.size >= chunk_size { send(replace(edit unsent, "")) }
 }
 
 fn write_report<E>(number: Int, report: Report, emit: fn(Str) fails E) {

@@ -1,5 +1,24 @@
-// An operator's choice among a position's claims.
+// The positions in dispute, and an operator's choice among their claims.
 part of state
+
+// ## Disputes
+
+const disputes_per_page = 100
+
+// `counted` is the number of the claim that counts meanwhile.
+pub data Dispute { session: SessionId, position: Position, counted: Int, claims: List<Part> }
+pub Dispute is Json
+
+// Returns a page of disputes, from the first or from just after a place, which needn't exist.
+pub fn State.disputes(self, after: (SessionId, u32)?) -> List<Dispute> {
+  var rows = @slots.all_by(it => it.place)
+  if after is some(place) { rows = rows.after(place) }
+  rows.limit(disputes_per_page).to_list().map(((key, slot)) => {
+    Dispute { session: key.0, position: key.1, counted: slot.counted, claims: slot.claims() }
+  })
+}
+
+// ## Settlements
 
 // It chooses claim number `choice`, of the `claim_count` that the operator saw.
 pub data Settlement { session: SessionId, position: u32, choice: u32, claim_count: u32 }

@@ -19,6 +19,8 @@ pub fn Slot.new(accepted: Part) -> Slot { Slot { accepted } }
 
 pub fn Slot.claim_count(self) -> Int { @rivals.size + 1 }
 
+pub fn Slot.is_in_dispute(self) -> Bool { not @rivals.is_empty() and not @is_settled }
+
 // Returns the claim that has this number.
 pub fn Slot.numbered(self, number: Int) -> Part {
   require 1 <= number <= @claim_count()

@@ -5,7 +5,7 @@ import json { Json }
 import server/saved_state
 import server/store
 import ./progress { Progress, Reported }
-import ./record { Position, Record, SessionId }
+import ./record { Part, Position, Record, SessionId }
 import ./slot { Slot }
 import ./stitch { Piece, Usage }
 import ./wire { Reply }
@@ -40,8 +40,19 @@ OpenSessions is store.Indexes<SessionId, Progress> {
   }
 }
 
+// The positions in dispute. The store builds this as it opens data that was saved without it.
+data Disputes { place: store.Index<(SessionId, u32)> }
+
+Disputes is store.Indexes<(SessionId, Position), Slot> {
+  fn add_keys(edit self, key: (SessionId, Position), slot: Slot) {
+    if slot.is_in_dispute() { @place.add((key.0, u32(key.1))) }
+  }
+}
+
+type Slots = store.Table<(SessionId, Position), Slot, store.OnDisk, Disputes>
+
 pub type State {
-  slots: store.Table<(SessionId, Position), Slot, store.OnDisk> = store.Table(),
+  slots: Slots = store.Table(),
   sessions: store.Table<SessionId, Progress, store.OnDisk, OpenSessions> = store.Table(),
 
   // Reports are numbered from 1, in the order that they were published.
@@ -273,8 +284,6 @@ pub fn State.receive(edit self, record: Record, now: Moment) -> Reply {
 }
 
 // ## Closing
-
-type Slots = store.Table<(SessionId, Position), Slot, store.OnDisk>
 
 // Whether these are all of the session's saved slots, in order and each once, and no other's.
 spec fn are_pieces_of(pieces: [Piece], id: SessionId, slots: Slots) -> Bool {
