@@ -7,7 +7,7 @@ import server/scenarios {
 }
 import ./record { Position, Record, SessionId }
 import ./samples { at, part, session, summary }
-import ./state { Dispute, Report }
+import ./state { Dispute, Preview, Report }
 import ./stitch { Piece }
 import ./wire
 
@@ -528,6 +528,17 @@ test "a session whose end is settled away is open until it has another" {
     expect operate("settle 1 1 8 2 2 of 2") == "ok\n"
     wait(2m)
     expect summaries() == ["revision 1 complete 1 +1"]
+    expect operate("show 1 1 8")
+      == [
+        `{"session":{"gateway":1,"boot":1,"number":8},"is_open":true,"revision":1,`,
+        `"usage":{"is_complete":false,"up":8,"down":80,"portions":[`,
+        `{"from":{"gateway":1,"boot":1},"first":1,"last":2,"up":8,"down":80,"reason":"time_limit"}],`,
+        `"gaps":[{"kind":"end","after":2,"before":null}],"overlaps":[{"position":2,`,
+        `"accepted":{"from":{"gateway":1,"boot":1},"up":7,"down":70,"reason":"time_limit"},`,
+        `"rivals":[{"from":{"gateway":1,"boot":1},"up":0,"down":0,"reason":"dropped"}],`,
+        `"settled":true}]}}`,
+        "\nend\n",
+      ].join("")
 
     expect send("a", [at(3, part(1, 2, :released), of: id)]) == "A"
     wait(1s)
@@ -590,11 +601,27 @@ test "disputes are ordered by gateway, boot, number and position, and go on from
   })
 }
 
+test "a session is shown as it will be reported, and looking neither delays nor reopens it" {
+  with_operators("10s", () => {
+    expect send("a", underbilled) == "AAOA"
+    wait(8s)
+    open = json.decode<Preview>(operate("show 1 1 7\ndisputes").cut('\n').0)
+    expect open.is_open and open.revision == 0
+
+    wait(3s)
+    closed = json.decode<Preview>(operate("show 1 1 7\ndisputes").cut('\n').0)
+    expect closed == Preview { ..open, is_open: false, revision: 1 }
+    wait(15s)
+    expect collect_all().map(report => report.usage) == [open.usage]
+  })
+}
+
 test "a refused request changes nothing, and leaves an operator's connection open" {
   with_underbilled_session(() => {
     most = "4294967295"
     connect_to("operator", 9001)
     for (request, error) in [
+      ("show 1 2 7", "no_such_session"),
       ("settle 1 2 7 2 2 of 2", "no_such_session"),
       ("settle 1 2 7 0 0 of 0", "no_such_session"),
       ("settle 1 1 7 0 1 of 2", "no_overlap"),
@@ -624,6 +651,8 @@ test "a bad line ends an operator's connection, and no other port takes a settle
       "disputes ",
       "disputes 1 1 7",
       "disputes 1 1 7 4294967296",
+      "show 1 1",
+      "show 1 1 4294967296",
       "settle 1 1 7 2 2",
       "settle 1 1 7 2 2 in 2",
       "settle 1 1 7 2 +2 of 2",

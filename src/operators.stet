@@ -6,14 +6,18 @@ import server/saved_state
 import server/store
 import ./page_text
 import ./record { SessionId }
-import ./state { database, Settlement, State, Verdict }
+import ./state { database, Preview, Settlement, State, Verdict }
 
 const max_line_size = 128  // A `settle` of the largest numbers takes 75.
 
 // A page of disputes has up to 10,100 claims, which are each held twice and in their saved form.
 const memory_per_page = 2 << 20
 
-type Request = disputes(after: (SessionId, u32)?) | settle(Settlement)
+// While a session is stitched, each record is held as a row and a piece, and may make a portion and
+// a gap.
+const memory_per_record = 360
+
+type Request = disputes(after: (SessionId, u32)?) | show(SessionId) | settle(Settlement)
 
 pub fn handle_connection(edit connection: listener.Connection) {
   loop {
@@ -37,6 +41,7 @@ fn parse_request(line: [u8]) -> Request? {
     ["disputes"] => :disputes(none)
     ["disputes", gateway, boot, number, position] =>
       :disputes((try parse_session(gateway, boot, number), try parse_number(position)))
+    ["show", gateway, boot, number] => :show(try parse_session(gateway, boot, number))
     ["settle", gateway, boot, number, position, choice, "of", claim_count] => :settle(Settlement {
       session: try parse_session(gateway, boot, number),
       position: try parse_number(position),
@@ -60,6 +65,7 @@ fn parse_number(word: Str) -> u32? { u32.of(try word.parse_digits(10)) }
 fn answer(edit connection: listener.Connection, request: Request) {
   match request {
     :disputes(after) => send_disputes(edit connection, after)
+    :show(id) => send_preview(edit connection, id)
     :settle(settlement) => settle(edit connection, settlement)
   }
 }
@@ -68,6 +74,19 @@ fn send_disputes(edit connection: listener.Connection, after: (SessionId, u32)?)
   connection.reserve_memory(memory_per_page)
   disputes = store.read_state(database.state(), state => state.disputes(after))
   page_text.write_disputes(disputes, text => connection.send(text))
+}
+
+fn send_preview(edit connection: listener.Connection, id: SessionId) {
+  preview = read_preview(edit connection, id) else return connection.send("error no_such_session\n")
+  page_text.write_preview(preview, text => connection.send(text))
+}
+
+// Both reads are of one version, so the session can't outgrow the memory that's set aside for it.
+fn read_preview(edit connection: listener.Connection, id: SessionId) -> Preview? {
+  version = database.state()
+  record_count = store.read_state(copy version, state => state.record_count(id))
+  connection.reserve_memory(record_count * memory_per_record)
+  store.read_state(version, state => state.preview(id))
 }
 
 fn settle(edit connection: listener.Connection, settlement: Settlement) {

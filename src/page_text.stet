@@ -1,7 +1,8 @@
 // Writes the JSON that readers and operators are sent. One session's usage can be 22 MB of it, so
 // the text is handed on a chunk at a time, and is never held whole.
 import json { Encoder, Json }
-import ./state { Dispute, Report }
+import ./state { Dispute, Preview, Report }
+import ./stitch { Usage }
 
 const chunk_size = 64 << 10
 
@@ -21,13 +22,23 @@ pub fn write_disputes<E>(disputes: [Dispute], send: fn(Str) fails E) {
   send("{unsent}end\n")
 }
 
+pub fn write_preview<E>(preview: Preview, send: fn(Str) fails E) {
+  var unsent = "", out = Encoder()
+  out.open_object()
+  add_member(edit out, "session", preview.session)
+  add_member(edit out, "is_open", preview.is_open)
+  add_member(edit out, "revision", preview.revision)
+  emit_usage(edit out, preview.usage, text => add_to_chunk(edit unsent, text, send))
+  out.close_object()
+  send("{unsent}{out.finish()}\nend\n")
+}
+
 fn add_to_chunk<E>(edit unsent: Text, text: Str, send: fn(Str) fails E) {
   unsent.add(text)
   if unsent.size >= chunk_size { send(replace(edit unsent, "")) }
 }
 
 fn write_report<E>(number: Int, report: Report, emit: fn(Str) fails E) {
-  usage = report.usage
   var out = Encoder()
   out.open_object()
   add_member(edit out, "report", number)
@@ -36,7 +47,12 @@ fn write_report<E>(number: Int, report: Report, emit: fn(Str) fails E) {
   add_member(edit out, "closed_at", report.closed_at)
   add_member(edit out, "added_up", report.added_up)
   add_member(edit out, "added_down", report.added_down)
+  emit_usage(edit out, report.usage, emit)
+  out.close_object()
+  emit("{out.finish()}\n")
+}
 
+fn emit_usage<E>(edit out: Encoder, usage: Usage, emit: fn(Str) fails E) {
   out.add_name("usage")
   out.open_object()
   add_member(edit out, "is_complete", usage.is_complete)
@@ -46,9 +62,6 @@ fn write_report<E>(number: Int, report: Report, emit: fn(Str) fails E) {
   emit_list(edit out, "gaps", usage.gaps, emit)
   emit_list(edit out, "overlaps", usage.overlaps, emit)
   out.close_object()
-
-  out.close_object()
-  emit("{out.finish()}\n")
 }
 
 fn add_member<T: Json>(edit out: Encoder, name: Str, value: T) {

@@ -23,6 +23,12 @@ test "a page is its reports' plain JSON" (reports: List<(Int, Report)>, last: In
   expect chunks_of(reports, last).join("") == plain_text(reports, last)
 }
 
+test "a preview is its plain JSON" (preview: Preview) {
+  var text = ""
+  write_preview(preview, chunk => text.add(chunk))
+  expect text == "{json.encode(preview)}\nend\n"
+}
+
 test "a long report comes in chunks, whichever of its lists is being written" {
   pieces = List.filled_by(3_000, i => {
     Piece { position: 2 * i + 2, accepted: part(1, i, :time_limit), rivals: [part(2, i, :dropped)] }

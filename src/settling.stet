@@ -1,4 +1,4 @@
-// The positions in dispute, and an operator's choice among their claims.
+// What an operator sees of the stored data, and their choice among a position's claims.
 part of state
 
 // ## Disputes
@@ -17,6 +17,32 @@ pub fn State.disputes(self, after: (SessionId, u32)?) -> List<Dispute> {
     Dispute { session: key.0, position: key.1, counted: slot.counted, claims: slot.claims() }
   })
 }
+
+// ## A session as it stands
+
+// `revision` is the latest that was published, or 0, and `usage` is what a report would have now.
+pub data Preview { session: SessionId, is_open: Bool, revision: Int, usage: Usage }
+pub Preview is Json
+
+pub fn State.preview(self, id: SessionId) -> Preview? {
+  claim (result is none) == (@sessions.row(id) is none)
+  claim if result is some(shown) {
+    shown.session == id
+      and shown.is_open != @is_closed(id)
+      and is_usage_of(shown.usage, id, @slots)
+      and (shown.revision == @revision_count(id) or not @is_valid())
+  }
+
+  progress = try @sessions.get(id)
+  Preview {
+    session: id,
+    is_open: progress.status is not :closed,
+    revision: progress.latest_report.revision,
+    usage: @usage_of(id),
+  }
+}
+
+pub fn State.record_count(self, id: SessionId) -> Int { @sessions.get(id)?.record_count() else 0 }
 
 // ## Settlements
 
