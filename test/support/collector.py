@@ -10,6 +10,7 @@ import time
 PROGRAM = os.environ["PROGRAM"]
 GATEWAY_PORT = int(os.environ["PORT"])
 READER_PORT = GATEWAY_PORT + 1
+OPERATOR_PORT = GATEWAY_PORT + 2
 TIMEOUT = 120
 MEMORY = "128M"  # The least that README.md asks for.
 
@@ -17,14 +18,15 @@ TIME_LIMIT, VOLUME_LIMIT, HANDOVER, RELEASED, DROPPED = range(1, 6)
 
 
 @contextlib.contextmanager
-def running(wait):
+def running(wait, has_operators=False):
     """Kills the collector at the end of the block, unless it has already stopped."""
+    operators = ["--operators", f"127.0.0.1:{OPERATOR_PORT}"] if has_operators else []
     server = subprocess.Popen(
         [PROGRAM, "serve", "--gateways", f"127.0.0.1:{GATEWAY_PORT}",
-         "--readers", f"127.0.0.1:{READER_PORT}", "--wait", wait],
+         "--readers", f"127.0.0.1:{READER_PORT}", "--wait", wait, *operators],
         stdout=subprocess.PIPE, env={**os.environ, "STET_MEMORY": MEMORY})
     try:
-        for _ in range(2):
+        for _ in range(3 if has_operators else 2):
             assert server.stdout.readline().startswith(b"listening"), "it didn't start"
         yield server
     finally:
@@ -53,6 +55,17 @@ def first_line(after):
     with socket.create_connection(("127.0.0.1", READER_PORT), TIMEOUT) as connection:
         connection.sendall(b"collect %d\n" % after)
         return connection.makefile("rb").readline()
+
+
+def operate(request):
+    """Returns the lines of the reply to an operator's request."""
+    with socket.create_connection(("127.0.0.1", OPERATOR_PORT), TIMEOUT) as connection:
+        connection.sendall(f"{request}\n".encode())
+        incoming = connection.makefile("rb")
+        lines = [incoming.readline()]
+        while lines[-1].startswith(b"{"):
+            lines.append(incoming.readline())
+        return tuple(lines)
 
 
 def collect_until(is_done):
