@@ -133,6 +133,7 @@ spec fn State.keeps_slots_of(self, earlier: State) -> Bool {
     if earlier.slots.row(place) is some(held) {
       @slots.row(place) is some(slot)
         and slot.accepted == held.accepted
+        and slot.counted == held.counted
         and held.rivals.is_prefix_of(slot.rivals)
     }
   }
