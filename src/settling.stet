@@ -57,7 +57,61 @@ pub table Verdict | line: Str {
   no_such_claim   | "error no_such_claim\n"
 }
 
+spec fn State.slot_for(self, settlement: Settlement) -> Slot? {
+  position = Position.of(settlement.position) else return none
+  @slots.row((settlement.session, position))
+}
+
+spec fn State.verdict_on(self, settlement: Settlement) -> Verdict {
+  claim_count = if @slot_for(settlement) is some(slot) { slot.rivals.size + 1 } else { 0 }
+  if @sessions.row(settlement.session) is none { return :no_such_session }
+  if claim_count < 2 { return :no_overlap }
+  if claim_count != settlement.claim_count { return :changed }
+  if 1 <= settlement.choice <= claim_count { :ok } else { :no_such_claim }
+}
+
+spec fn State.is_in_force(self, settlement: Settlement) -> Bool {
+  @slot_for(settlement) is some(slot) and slot.is_settled and slot.counted == settlement.choice
+}
+
 pub fn State.settle(edit self, settlement: Settlement) -> Verdict {
+  claim result == (old self).verdict_on(settlement)
+
+  // **The choice.** The claim that had the chosen number is the one that counts.
+  claim if result is :ok {
+    @is_in_force(settlement)
+      and (old self).slot_for(settlement) is some(held)
+      and @slot_for(settlement) is some(settled)
+      and settled.accepted == held.numbered(settlement.choice)
+      and settled.has_claims_of(held)
+      and settled.rivals.size == held.rivals.size
+  }
+
+  // **No harm.** No record is lost, altered or invented, and nothing else is touched.
+  claim every record: Record { @has_saved(record) == (old self).has_saved(record) }
+  claim every place: (SessionId, Position) {
+    (place.0 == settlement.session and place.1 == settlement.position)
+      or identical(@slots.row(place), (old @slots).row(place))
+  }
+
+  claim @sessions.differs_only_at(old @sessions, settlement.session)
+  claim identical(@reports, old @reports) and @report_count == old @report_count
+
+  // **Reporting.** A new settlement leaves its session open, with the wait and the room that it
+  // had. One that's refused or repeated changes nothing.
+  claim if result is :ok and not (old self).is_in_force(settlement) {
+    (old @sessions).row(settlement.session) is some(earlier)
+      and @sessions.row(settlement.session) is some(later)
+      and later.status is not :closed
+      and later.heard_at == earlier.heard_at
+      and later.part_count == earlier.part_count
+      and later.rival_count == earlier.rival_count
+  } else {
+    identical(self, old self)
+  }
+
+  claim if (old self).is_valid() { @is_valid() }
+
   id = settlement.session
   var progress = @sessions.get(id) else return :no_such_session
   position = Position.of(settlement.position) else return :no_overlap
@@ -80,10 +134,19 @@ pub fn State.settle(edit self, settlement: Settlement) -> Verdict {
 
   progress.settle(first_end)
   @sessions.put(id, progress)
+
+  // The session has as many parts as it had.
+  prove if (old self).is_valid() { @counts_parts() } by {
+    count_after_put(old @slots, @slots, (id, position), id, progress.highest_position())
+    prove describes(progress, id, @slots)
+  }
+
   :ok
 }
 
 fn State.first_end_of(self, id: SessionId) -> Position? {
+  claim if result is some(end) { ends_at(@slots, id, end) }
+
   for row in @slots.all().under(id) {
     if row.value().accepted.reason.ends_session() { return row.key().1 }
   }

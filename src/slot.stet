@@ -50,6 +50,10 @@ pub fn Slot.offer(edit self, part: Part) -> Offer {
     == (part != @accepted and not (old @rivals).has(part) and old @rivals.size < max_rivals)
   claim @rivals == if result is :new_rival { old @rivals + [part] } else { old @rivals }
 
+  // Claims are numbered in order of arrival.
+  claim @has_claims_of(old self)
+  claim if result is :new_rival { @numbered(@claim_count()) == part }
+
   // Only a new rival puts a settled position back in dispute.
   claim @is_settled == (old @is_settled and result is not :new_rival)
 
@@ -67,8 +71,23 @@ pub fn Slot.choose(edit self, number: Int) {
 
   claim @is_settled and @counted == number and @accepted == (old self).numbered(number)
   claim @claim_count() == (old self).claim_count() and @has_claims_of(old self)
+  claim every part: Part { @holds(part) == (old self).holds(part) } by {
+    prove if (old self).holds(part) { @numbered((old self).number_of(part)) == part }
+    prove if @holds(part) { (old self).numbered(@number_of(part)) == part }
+  }
 
   var rivals = @claims()
   accepted = rivals.remove(number - 1)
   self = Slot { accepted, rivals, counted: number, is_settled: true }
+}
+
+pub spec fn Slot.holds(self, part: Part) -> Bool { @accepted == part or @rivals.has(part) }
+
+// Returns the number of a claim that the slot holds.
+spec fn Slot.number_of(self, part: Part) -> Int {
+  claim 1 <= result <= @claim_count()
+  claim if @holds(part) { @numbered(result) == part }
+
+  index = @rivals.find(part) else return @counted
+  if index + 1 < @counted { index + 1 } else { index + 2 }
 }

@@ -116,8 +116,7 @@ pub State is saved_state.Stored {
 // ## Receiving
 
 spec fn State.has_saved(self, record: Record) -> Bool {
-  @slots.row((record.session, record.position)) is some(slot)
-    and (slot.accepted == record.part or slot.rivals.has(record.part))
+  @slots.row((record.session, record.position)) is some(slot) and slot.holds(record.part)
 }
 
 // These are README.md's limits, written out so that the claims don't take them from the code.
