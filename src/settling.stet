@@ -110,6 +110,13 @@ pub fn State.settle(edit self, settlement: Settlement) -> Verdict {
     identical(self, old self)
   }
 
+  // It's then marked to be closed without waiting exactly when its first end is its last position,
+  // and none is missing.
+  claim if (old self).is_valid() and result is :ok and not (old self).is_in_force(settlement) {
+    (@sessions.row(settlement.session)?.status == :ready)
+      == any end: Position { runs_to(@slots, settlement.session, end) }
+  }
+
   claim if (old self).is_valid() { @is_valid() }
 
   id = settlement.session
@@ -141,13 +148,18 @@ pub fn State.settle(edit self, settlement: Settlement) -> Verdict {
     prove describes(progress, id, @slots)
   }
 
+  proof whole_session_has_full_count(progress, id, @slots)
   :ok
 }
 
 fn State.first_end_of(self, id: SessionId) -> Position? {
-  claim if result is some(end) { ends_at(@slots, id, end) }
+  claim is_first_end(@slots, id, result)
 
   for row in @slots.all().under(id) {
+    invariant every position: Position {
+      if ends_at(@slots, id, position) { _rest.rows_left().has((id, position)) }
+    }
+
     if row.value().accepted.reason.ends_session() { return row.key().1 }
   }
 

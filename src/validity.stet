@@ -127,6 +127,13 @@ spec fn ends_at(slots: Slots, id: SessionId, position: Position) -> Bool {
   slots.row((id, position)) is some(slot) and slot.accepted.reason is :released | :dropped
 }
 
+// Whether this is the lowest position that ends the session, or none because no position does.
+spec fn is_first_end(slots: Slots, id: SessionId, first: Position?) -> Bool {
+  (if first is some(end) { ends_at(slots, id, end) } else { true }) and every position: Position {
+    if ends_at(slots, id, position) { first is some(end) and end <= position }
+  }
+}
+
 // Whether a session's progress is true to its saved parts.
 spec fn describes(progress: Progress, id: SessionId, slots: Slots) -> Bool {
   opaque
@@ -134,7 +141,8 @@ spec fn describes(progress: Progress, id: SessionId, slots: Slots) -> Bool {
   last = progress.highest_position()
   progress.part_count == parts_through(slots, id, last)
     and (every position: Position { position <= last or slots.row((id, position)) is none })
-    and (if progress.first_end is some(end) { ends_at(slots, id, end) } else { true })
+    and has_part(slots, id, last)
+    and is_first_end(slots, id, progress.first_end)
     and (progress.status is not :ready
       or (progress.part_count == last and progress.first_end is some(end) and end == last))
 }
@@ -189,5 +197,38 @@ proof fn ready_session_has_all(progress: Progress, id: SessionId, slots: Slots) 
       and progress.status is :ready
       and progress.first_end is some(end) {
     full_count_has_no_hole(slots, id, end)
+  }
+}
+
+// Whether this is the session's first end, and it has every position up to that and none after.
+spec fn runs_to(slots: Slots, id: SessionId, end: Position) -> Bool {
+  opaque
+  is_first_end(slots, id, end)
+    and every position: Position { (slots.row((id, position)) is not none) == (position <= end) }
+}
+
+proof fn no_hole_makes_full_count(slots: Slots, id: SessionId, last: Int) {
+  claim if 0 <= last <= 0xffff_ffff
+      and every position: Position { position > last or slots.row((id, position)) is not none } {
+    parts_through(slots, id, last) == last
+  }
+
+  if last > 0 { no_hole_makes_full_count(slots, id, last - 1) }
+}
+
+proof fn whole_session_has_full_count(progress: Progress, id: SessionId, slots: Slots) {
+  spec last = progress.highest_position()
+  claim if describes(progress, id, slots) {
+    (progress.part_count == last and progress.first_end is some(first) and first == last)
+      == any end: Position { runs_to(slots, id, end) }
+  }
+
+  no_hole_makes_full_count(slots, id, last)
+  if describes(progress, id, slots)
+      and progress.part_count == last
+      and progress.first_end is some(end)
+      and end == last {
+    full_count_has_no_hole(slots, id, end)
+    prove runs_to(slots, id, end)
   }
 }
