@@ -145,7 +145,6 @@ pub fn State.settle(edit self, settlement: Settlement) -> Verdict {
   // The session has as many parts as it had.
   prove if (old self).is_valid() { @counts_parts() } by {
     count_after_put(old @slots, @slots, (id, position), id, progress.highest_position())
-    prove describes(progress, id, @slots)
   }
 
   proof whole_session_has_full_count(progress, id, @slots)

@@ -73,7 +73,6 @@ pub fn Slot.choose(edit self, number: Int) {
   claim @claim_count() == (old self).claim_count() and @has_claims_of(old self)
   claim every part: Part { @holds(part) == (old self).holds(part) } by {
     prove if (old self).holds(part) { @numbered((old self).number_of(part)) == part }
-    prove if @holds(part) { (old self).numbered(@number_of(part)) == part }
   }
 
   var rivals = @claims()

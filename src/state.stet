@@ -169,7 +169,6 @@ pub fn State.receive_batch(edit self, records: [Record?], now: Moment) -> List<R
     }
 
     invariant @keeps_slots_of(old self) and @has_only_heard_more(old self, now)
-    invariant if (old self).is_valid() { @is_valid() }
 
     replies.push(if decoded is some(record) { @receive(record, now) } else { :invalid })
   }

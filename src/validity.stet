@@ -223,12 +223,12 @@ proof fn whole_session_has_full_count(progress: Progress, id: SessionId, slots: 
       == any end: Position { runs_to(slots, id, end) }
   }
 
+  // A session with no hole has a full count, and one with a full count has no hole.
   no_hole_makes_full_count(slots, id, last)
   if describes(progress, id, slots)
       and progress.part_count == last
       and progress.first_end is some(end)
       and end == last {
     full_count_has_no_hole(slots, id, end)
-    prove runs_to(slots, id, end)
   }
 }
