@@ -1,5 +1,5 @@
 # Partial Session Record Stitcher
-A collector that joins partial usage records from several mobile gateways into whole data sessions. Gateways stream binary records to one TCP port. Readers collect the closed sessions from another, as JSON, with their missing portions and overlapping claims named.
+A collector that joins partial usage records from several mobile gateways into whole data sessions. Gateways stream binary records to one TCP port. Readers collect the closed sessions from another, as JSON, with their missing portions and overlapping claims named. Operators can settle those claims on a third.
 
 ## Running it
     stet build
@@ -11,9 +11,11 @@ In a second terminal, play four gateways that hand over, restart, and lose and r
     sleep 7
     exec 3<>/dev/tcp/127.0.0.1/7001; echo 'collect 0' >&3; sed '/^end/q' <&3
 
-`--wait` is how long an unfinished session may be silent before it's closed, and is an hour by default. Everything is saved in the folder `data`, or the one that `--data` names, and nothing is ever removed. There's no sign-in, so listen only where gateways and readers are trusted.
+`--operators ADDRESS` opens the port for operators. `--wait` is how long an unfinished session may be silent before it's closed, and is an hour by default. Everything is saved in the folder `data`, or the one that `--data` names, and nothing is ever removed. There's no sign-in, so listen only where gateways, readers and operators are trusted.
 
-Allow the collector at least 128 MB of memory. It starts with less, but a reader may then be told to try later whenever it comes to a very large report.
+Allow the collector at least 128 MB of memory. It starts with less, but a reader may then be told to try later whenever it comes to a very large report. Even with 128, a connection may be reset if one of the largest reports is published while many others are being read. It's then enough to ask again.
+
+Data from before there were settlements opens with its overlaps in dispute. The first start reads all of its records to find them, and the earlier program may refuse the data afterward.
 
 ## For gateways
 A session is identified by the gateway that opened it, that gateway's *boot number* at the time, and the number that it gave the session. A gateway takes a new boot number whenever it starts, so it can reuse session numbers. At a handover, it passes the session's identity and next position to the new gateway.
@@ -40,7 +42,7 @@ Records may be sent in any order, without waiting. Each gets one byte in reply, 
 |-|-|
 | `A` | Accepted and counted |
 | `D` | A duplicate of an accepted record, which isn't counted again |
-| `O` | An overlap: a different record came first for this position. This one is reported as its rival, and isn't counted |
+| `O` | An overlap: a different record counts for this position, because it came first or an operator chose it. This one is reported as its rival, and isn't counted |
 | `I` | Refused, because a field is invalid |
 | `Q` | Refused, because the session has 100,000 records, counting rivals, or the position has 100 rivals |
 | `T` | It may not have been saved. The connection closes, so send it again later |
@@ -73,7 +75,40 @@ A portion is an unbroken run of records from one gateway. A gap lies between the
 | `restart` | Both records are from one gateway, which restarted between them |
 | `past_end` | There's a record right after one that ended the session |
 
-**A session can be reported more than once.** A new record for a closed session opens it again, and its next report has a higher `revision`, which replaces the earlier ones. So either keep each session's latest `usage`, or add up `added_up` and `added_down`, which count each byte once. Totals can reach 10^18, so read them as 64-bit integers.
+**A session can be reported more than once.** A new record or settlement for a closed session opens it again, and its next report has a higher `revision`, which replaces the earlier ones. So either keep each session's latest `usage`, or add up `added_up` and `added_down`, which count each byte once. Totals can reach 10^18, so read them as 64-bit integers.
+
+**`added_up` and `added_down` can be negative,** when an operator has chosen a smaller claim, so read them as signed. An overlap that's settled has `"settled":true` after its `rivals`, and one in dispute has no such field.
+
+## For operators
+A position's *claims* are its distinct saved records, numbered from 1 in order of arrival, for good. A position with several is *in dispute* until it's settled, and again whenever a new rival comes. The first claim counts until an operator chooses, and then the chosen one does.
+
+Each request is a line. `G B N` is a session's gateway, boot and number, and `P` is a position. Every number is decimal, from 0 to 4294967295.
+
+| Request | Reply |
+|-|-|
+| `disputes` | A line for each of the first 100 positions in dispute, ordered by gateway, boot, number and position, and then `end` |
+| `disputes G B N P` | The same, starting after that place, which needn't exist |
+| `show G B N` | A line with `session`, `is_open`, `revision` (the latest published, or 0) and the `usage` that a report would have now, and then `end`. Or just `error no_such_session` |
+| `settle G B N P K of C` | `ok`, once the choice of claim K, of the C that you saw, is on disk |
+
+In a dispute's line, `counted` is the number of the claim that counts:
+
+    {"session":{"gateway":1,"boot":1,"number":7},"position":2,"counted":1,"claims":[
+     {"from":{"gateway":1,"boot":1},"up":0,"down":0,"reason":"dropped"},
+     {"from":{"gateway":2,"boot":1},"up":5000,"down":50000,"reason":"time_limit"}]}
+
+Here `settle 1 1 7 2 2 of 2` makes the second claim the accepted part, and the first its rival. You may confirm the claim that already counts, or choose again later. Repeating the settlement that's in force changes nothing. Any other brings a new report: at once if the session then has every position up to an end and none after, and otherwise when the wait since its last new record is over, which may be already.
+
+A refused settlement changes nothing, and gets the first of these that applies:
+
+| Reply | Meaning |
+|-|-|
+| `error no_such_session` | The session has no saved record |
+| `error no_overlap` | The position has fewer than two claims |
+| `error changed` | It doesn't have exactly C claims, so look again |
+| `error no_such_claim` | K isn't from 1 to C |
+
+Those leave the connection open. As for readers, `error bad_request`, `error try_later` and five idle minutes close it. A settlement that got `try_later`, or no reply, may still have been saved.
 
 ## What's proved
 When a record arrives (src/state.stet, src/gateways.stet and src/wire.stet):
@@ -88,14 +123,22 @@ A report is made of all the records that are saved for its session when it's clo
 - It's called complete exactly when it has a beginning, an end and no gaps, including at handovers. So it isn't complete if a gateway restarted between two of its own records in a row.
 - Each place where something is missing is listed as a gap, and no other place is. The overlaps are just the positions that have rivals, with all of those.
 
+When an operator settles (src/settling.stet, src/slot.stet and src/operators.stet):
+- The verdict is the first refusal above that applies, or else `ok`. It's only sent once its change to the store has succeeded.
+- The chosen claim then counts. No claim is lost, altered, renumbered or invented, and no other position or session changes.
+- A refused or repeated settlement changes nothing. Any other leaves its session open for a report, without restarting its wait or using its room.
+
+The `usage` that `show` gives is proved just as a report's is.
+
 Every change to the store keeps these rules, including a change that's added later (`State.rules`). They're also checked as the collector runs, and a change that broke one wouldn't be saved:
-- No accepted part, rival or published report is changed or removed.
+- No claim or published report is changed, renumbered or removed.
+- Another claim comes to count only in a change that leaves its position settled, and adds no claim to it.
 - Report numbers never skip or go back.
 
 These hold of a new store, and every change keeps them true (src/validity.stet). Nothing checks them as the collector runs, so they aren't proved of data that an earlier version saved:
 - A session's `added_up` and `added_down` add up to its latest usage, and its latest `revision` is the number of its reports.
 - Each saved record's session is either still open, or has a latest report that accounts for all of its records.
-- A session is marked to be closed without waiting only if it has every position up to an end, and none after that.
+- A session is marked to be closed without waiting only if it has every position up to an end, and none after that. A new settlement marks it exactly when that's true of its first end.
 - Reports are numbered from 1, with none missing. A page (src/readers.stet) has each one in its range once and in order, and is empty only if the reader has them all.
 
 These proofs assume that the store works as documented, both in its tables and in saving a change before it says so.
@@ -105,9 +148,11 @@ A session is closed only if it's marked as above, or has had nothing new for the
 
 ## What's only tested
 - That a session does get closed once it's due, each gap's kind, where portions are divided and what each one says, and that a report's lists are in order and have no repeats. Every reply and report, and its time, is compared with a plain model's in src/model.tests.
+- That `disputes` lists just the positions in dispute, in order and a hundred at a time (src/model.tests and src/main.tests).
 - That sweeps are given the right time and `--wait`, the minute of grace after a start or a failed save, and that neither steady traffic nor a clock that's set back keeps a silent session open (src/main.tests).
-- Cutting a stream into frames, refusing invalid ones, passing the rest to the store, and the letter for each reply. So are reading a request, writing a page's JSON and its `end` line, and the simulator.
-- That acknowledged records and published reports survive crashes, power failures and a full disk, and that gateways and readers can act at the same time (src/main.tests).
-- The largest sessions, through the built program (test/largest.py). Their reports are up to 22 MB, and twenty readers collect them at once in 128 MB of memory.
+- Cutting a stream into frames, refusing invalid ones, passing the rest to the store, and the letter for each reply. So are reading a request, writing a reply's JSON and its `end` line, the words of each verdict, and the simulator.
+- That acknowledged records and settlements, and published reports, survive crashes, power failures and a full disk, and that gateways, readers and operators can act at the same time (src/main.tests).
+- That older data opens with its overlaps in dispute, and its reports unchanged (test/older_data.py).
+- The largest sessions, through the built program (test/largest.py). Their reports are up to 22 MB, and twenty readers collect them at once in 128 MB of memory. Operators list, show and settle them in as much (test/largest_disputes.py).
 
-On four cores, the collector took 2 million records from eight simulated gateways in 54 seconds, using 110 MB of memory and 250 MB of disk.
+On four cores, the collector took 2 million records from eight simulated gateways in 54 seconds, using 110 MB of memory and 250 MB of disk. That was before it kept an index of disputes, which costs up to a tenth more time. Among as many records, building that index took a second, and a page of `disputes` took at most 3 ms.
