@@ -1,7 +1,7 @@
 # Notes
 
 ## Open questions
-- **Does a settlement close a session at once if it has two ends?** A settled session is closed without waiting "if it has every position up to an end, and none after". Say that positions 1 to 3 are there, and both 2 and 3 end it. Position 3 is after an end, so the session waits, as it does when those records arrive.
+- **Should `collect N nonempty` give a report that takes a session's bytes back to 0?** The ticket leaves out every report whose `usage` is 0 up and 0 down. But say that a session was reported with 5,000 bytes, and an operator then chooses a claim of 0. Its next report has `up` 0 and `added_up` -5000, and a reader that was spared it would still bill the 5,000, against rule 10. So that report is given, and it's the only kind with no usage that is.
 
 ## Rules that must always hold
 1. A session's bytes are the sum of its distinct accepted parts. Nothing is counted twice, however often it's sent or however many gateways claim it.
@@ -10,10 +10,12 @@
 4. Every missing portion and every overlapping claim is named in the session's report.
 5. A record that was acknowledged is never lost, even in a crash, and it reaches a report even if its session never ends.
 6. A session that's still missing records isn't closed until nothing new has come for the whole wait.
-7. A report never changes once it's published, and a reader that goes on from the last one it saw misses none.
+7. A report never changes once it's published, and a reader that goes on from the last one it saw misses none that it asked for.
 8. Only a settlement changes which claim counts. It never loses, alters, renumbers or invents a claim, and changes no other position or session.
 9. A settlement that was answered `ok` survives a crash, and reaches a report unless a later one replaces it first.
 10. A session's added bytes sum to its latest usage, which counts exactly one claim for each position.
+11. A reader of `collect N nonempty` that goes on from each M misses no report that has bytes, and gets none twice.
+12. What one reader asks for never changes what another gets.
 
 ## Other rules
 - The first claim for a position counts until an operator chooses another.
@@ -29,7 +31,9 @@
 - For a minute (or the wait, if that's shorter) after the collector starts or answers any gateway with `T`, no session is abandoned, so that gateways can reconnect and send what they were holding. So while saves keep failing, only whole sessions are closed. An unfinished session that a settlement opens again waits out that minute too.
 - A session that has every position up to its end is closed without waiting, even if a handover in it doesn't join up, since no later record could mend that.
 - A closed session that a new rival opens again gets the whole wait, even if it has every position, unless a settlement then finds it whole.
+- A session that has a position after its first end waits when it's settled, even if that position ends it too.
 - If a new rival comes between a settlement and its report, the report counts the chosen claim, but doesn't call it `settled`.
 - A session may be handed back to a gateway that has restarted since it left, with no gap. A gateway may hand over to itself, but a restart between those two records is a gap.
 - Records after one that ends the session are counted. They make it incomplete, and it gets the whole wait.
 - Only the accepted parts decide whether a session is complete. A rival never fills a gap, and only makes one by using up the session's room.
+- A report is empty by its totals alone, so `collect N nonempty` leaves it out even if it has gaps, or rivals that claim bytes.
