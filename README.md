@@ -53,6 +53,8 @@ A session is closed within about a second of getting the last record that it lac
 
 Send the line `collect N`, where N is the last report that you have, or 0. The reply is a page of later reports, one on each line, and then `end M`, where M is the N to send next. If M is N, there's nothing new yet. The other replies are `error no_such_report`, and `error bad_request` and `error try_later`, which close the connection. So do five idle minutes.
 
+To be spared the sessions that have nothing to bill, send `collect N nonempty`. The reply is the same, but without the *empty* reports, whose `usage` has `up` 0 and `down` 0, complete or not. M moves past those, so a page may have no reports though more follow: go on until M is N. **A report that takes back bytes is never left out.** If a settlement brings a session's usage down to 0, you get that report, with its negative `added_up` or `added_down`.
+
 This report, spread over several lines, is of a session that lost its second record and its end:
 
     {"report":1,"session":{"gateway":1,"boot":1,"number":7},"revision":1,
@@ -97,7 +99,7 @@ In a dispute's line, `counted` is the number of the claim that counts:
      {"from":{"gateway":1,"boot":1},"up":0,"down":0,"reason":"dropped"},
      {"from":{"gateway":2,"boot":1},"up":5000,"down":50000,"reason":"time_limit"}]}
 
-Here `settle 1 1 7 2 2 of 2` makes the second claim the accepted part, and the first its rival. You may confirm the claim that already counts, or choose again later. Repeating the settlement that's in force changes nothing. Any other brings a new report: at once if the session then has every position up to an end and none after, and otherwise when the wait since its last new record is over, which may be already.
+Here `settle 1 1 7 2 2 of 2` makes the second claim the accepted part, and the first its rival. You may confirm the claim that already counts, or choose again later. Repeating the settlement that's in force changes nothing. Any other brings a new report: at once if the session then has every position up to its first end and none after, and otherwise when the wait since its last new record is over, which may be already.
 
 A refused settlement changes nothing, and gets the first of these that applies:
 

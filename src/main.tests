@@ -5,7 +5,7 @@ import server/scenarios {
   checkpoint, close, connect_to, kill, move_clock, power_loss, send_sigterm, set_disk_fault, start,
   wait, write_bytes,
 }
-import ./record { Position, Record, SessionId }
+import ./record { ByteCount, Part, Position, Reason, Record, SessionId }
 import ./samples { at, part, session, summary }
 import ./state { Dispute, Preview, Report }
 import ./stitch { Piece }
@@ -208,6 +208,19 @@ test "a bad request is refused" {
       "collect",
       "collect -1",
       "collect 0 0",
+      "collect 0 ",
+      "collect nonempty",
+      "collect  nonempty",
+      "collect -1 nonempty",
+      "collect 0nonempty",
+      "collect 0  nonempty",
+      "collect 0\tnonempty",
+      "collect 0 empty",
+      "collect 1 empty",
+      "collect 0 NONEMPTY",
+      "collect 0 nonempty ",
+      "collect 0 nonempty 1",
+      "collect 0 nonempty nonempty",
       "collect " + "9".repeat(30),
       "x".repeat(99),
     ] {
@@ -648,6 +661,7 @@ test "a bad line ends an operator's connection, and no other port takes a settle
     for line in [
       "",
       "collect 0",
+      "collect 0 nonempty",
       "disputes ",
       "disputes 1 1 7",
       "disputes 1 1 7 4294967296",
@@ -717,5 +731,130 @@ test "when two operators and a new rival race, the claim that counts is one that
     latest = reports[reports.size - 1].usage
     expect latest.up == up and reports.sum(report => report.added_up) == up
     expect latest.overlaps[0].is_settled == (third == "ok\n")
+  })
+}
+
+// ## Skipping empty reports
+
+// A record that gateway 1 made for its session with this number.
+fn used(number: u32, position: Position, up: ByteCount, down: ByteCount, reason: Reason) -> Record {
+  at(position, Part { ..part(1, 0, reason), up, down }, of: SessionId { ..session, number })
+}
+
+// The line that plain `collect` gives for a report.
+fn line_of(number: Int) -> Text { ask("collect {number - 1}\n").cut('\n').0 + "\n" }
+
+// Reports 1 and 4 are empty, and 2 and 3 aren't.
+fn with_four_reports(scenario: fn()) {
+  with_operators("2s", () => {
+    sessions: [[Record]] = [
+      [used(1, 1, 0, 0, :released)],
+      [used(2, 1, 10, 100, :released)],
+      [used(3, 1, 0, 5, :released)],
+      [used(4, 1, 0, 0, :time_limit), used(4, 2, 0, 0, :dropped)],
+    ]
+    for records in sessions {
+      expect send("a", records) == "A".repeat(records.size)
+      wait(2s)
+    }
+
+    scenario()
+  })
+}
+
+test "a reader can be spared the empty reports, and the next one still gets them all" {
+  with_four_reports(() => {
+    page = ask("collect 0 nonempty\n")
+    expect page == line_of(2) + line_of(3) + "end 4\n"
+    expect ask("collect 0\n") == [1, 2, 3, 4].map(line_of).join("") + "end 4\n"
+    expect collect_all().map(report => report.session.number) == [1, 2, 3, 4]
+  })
+}
+
+test "each request on a connection selects for itself, and its end passes what was left out" {
+  with_four_reports(() => {
+    connect_to("billing", 9000)
+    for (request, expected) in [
+      ("collect 5 nonempty", "error no_such_report\n"),
+      ("collect 2 nonempty", line_of(3) + "end 4\n"),
+      ("collect 3 nonempty", "end 4\n"),
+      ("collect 4 nonempty", "end 4\n"),
+      ("collect 3", line_of(4) + "end 4\n"),
+    ] {
+      expect send_bytes("billing", "{request}\n") == expected
+    }
+  })
+}
+
+test "a revision is left out by its usage, even if it's incomplete or adds nothing" {
+  with_four_reports(() => {
+    expect send("a", [used(5, 1, 0, 0, :time_limit)]) == "A"
+    wait(3s)
+    expect ask("collect 4 nonempty\n") == "end 5\n"
+
+    expect send("a", [used(5, 2, 7, 0, :released)]) == "A"
+    wait(1s)
+    expect ask("collect 4 nonempty\n") == line_of(6) + "end 6\n"
+
+    expect send("a", [used(2, 1, 11, 110, :released)]) == "O"
+    wait(3s)
+    expect ask("collect 6 nonempty\n") == line_of(7) + "end 7\n"
+    expect json.decode<Report>(line_of(7)).usage.overlaps.size == 1
+    expect summaries()[4..]
+      == ["revision 1 incomplete 0 +0", "revision 2 complete 7 +7", "revision 2 complete 10 +0"]
+  })
+}
+
+test "a report that takes a session's bytes back to 0 isn't left out, but the next empty one is" {
+  (up, down) = each((5000, 0), (0, 5000), (5000, 50_000))
+  with_operators("2s", () => {
+    expect send("a", [used(1, 1, up, down, :released), used(1, 1, 0, 0, :released)]) == "AO"
+    wait(1s)
+    expect operate("settle 1 1 1 1 2 of 2") == "ok\n"
+    wait(1s)
+    expect send("a", [used(1, 1, 9, 9, :released)]) == "O"
+    wait(3s)
+    expect collect_all().map(it => (it.usage.up, it.usage.down, it.added_up, it.added_down))
+      == [(up, down, up, down), (0, 0, -up, -down), (0, 0, 0, 0)]
+    expect ask("collect 0 nonempty\n") == line_of(1) + line_of(2) + "end 3\n"
+  })
+}
+
+// Goes on from each M until it has passed report `last`, and returns the reports' lines.
+fn follow(reader: Str, suffix: Str, last: Int) -> List<Text> {
+  var lines = List<Text>(), after = 0
+  while after < last {
+    page = ask("collect {after}{suffix}\n", reader)
+    for line in page.lines() {
+      if line.strip_prefix("end ") is some(end) {
+        after = end.to_int() else panic("M is a number")
+      } else {
+        lines.push(line)
+      }
+    }
+  }
+
+  lines
+}
+
+test "readers of both kinds get just their own reports, once each, while more are published" {
+  with_server(() => {
+    // These lie on each side of a page's end, and then after a whole page of empty reports.
+    with_bytes = [250, 251, 800]
+    records = List.filled_by(900, i => {
+      used(u32(i + 1), 1, if with_bytes.has(i + 1) { 1 } else { 0 }, 0, :released)
+    })
+
+    expect send("a", records[..600]) == "A".repeat(600)
+    wait(2s)
+    (replies, billed, audited) = tasks.all(
+      () => send("a", records[600..]),
+      () => follow("billing", " nonempty", 900),
+      () => follow("audit", "", 900),
+    )
+
+    expect replies == "A".repeat(300) and audited.size == 900
+    expect billed == with_bytes.map(number => audited[number - 1])
+    expect billed.all(line => json.decode<Report>(line).usage.up == 1)
   })
 }

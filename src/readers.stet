@@ -23,32 +23,49 @@ pub const options: listener.Options = listener.Options {
   memory_per_connection: 256 << 10,
 }
 
+// Which reports a reader asks for.
+type Selection = all | nonempty
+
+data Request { after: Int, selection: Selection }
+
 pub fn handle_connection(edit connection: listener.Connection) {
   loop {
     connection.mark_idle()  // A shutdown doesn't wait for a connection that is between requests.
 
     // A bad line closes the connection, since the client may be speaking some other protocol.
-    after = parse_request(connection.read_line(max_line_size))
+    request = parse_request(connection.read_line(max_line_size))
       else return connection.send("error bad_request\n")
 
-    send_page(edit connection, after) catch error.Error(e) {
+    send_page(edit connection, request) catch error.Error(e) {
       Log.line("can't read reports: {e}")
       return connection.send("error try_later\n")
     }
   }
 }
 
-// Returns the N of `collect N`.
-fn parse_request(line: [u8]) -> Int? { (try line.strip_prefix("collect ")).parse_digits(10) }
+fn parse_request(line: [u8]) -> Request? {
+  match (try line.utf8()).split(' ').list() {
+    ["collect", after] => Request { after: try after.parse_digits(10), selection: :all }
+    ["collect", after, "nonempty"] => Request {
+      after: try after.parse_digits(10),
+      selection: :nonempty,
+    }
+    else => none
+  }
+}
 
-fn send_page(edit connection: listener.Connection, after: Int) {
+// A page covers the same reports whichever are selected, so a long run of empty ones takes many
+// short requests, and never one long one.
+fn send_page(edit connection: listener.Connection, request: Request) {
+  Request { after, selection } = request
+
   // The reader got its number from other data, so an empty page would make it skip reports.
   if after > database.state().report_count { return connection.send("error no_such_report\n") }
 
   // Reports never change, so the page is the same after waiting for memory.
   page = store.read_state(database.state(), state => plan_page(state, after))
   connection.reserve_memory(page.items * memory_per_item)
-  reports = store.read_state(database.state(), state => reports_on(state, page))
+  reports = store.read_state(database.state(), state => selected_on(state, page, selection))
   page_text.write(reports, page.last, text => connection.send(text))
 }
 
@@ -94,6 +111,12 @@ fn reports_on(state: State, page: Page) -> List<(Int, Report)> {
   }
 
   state.reports.all().after(page.after).through(page.last).to_list()
+}
+
+fn selected_on(state: State, page: Page, selection: Selection) -> List<(Int, Report)> {
+  var reports = reports_on(state, page)
+  if selection is :nonempty { reports.retain(((_, report)) => not report.is_empty()) }
+  reports
 }
 
 pub fn send_goodbye(socket: net.Conn, reason: listener.EndReason) {

@@ -27,6 +27,12 @@ pub data Report {
 
 pub Report is Json
 
+// Whether there's nothing to bill. A settlement can bring a session's usage back to 0, and that
+// report isn't empty, since it takes back what the earlier ones billed.
+pub fn Report.is_empty(self) -> Bool {
+  @usage.up == 0 and @usage.down == 0 and @added_up == 0 and @added_down == 0
+}
+
 // The open sessions, by when they were last heard from.
 data OpenSessions { ready: store.Index<Moment>, waiting: store.Index<Moment> }
 
