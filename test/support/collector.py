@@ -57,15 +57,26 @@ def first_line(after):
         return connection.makefile("rb").readline()
 
 
+@contextlib.contextmanager
+def reader():
+    """Gives a function that sends a request, always on one connection, and returns the reply's lines."""
+    with socket.create_connection(("127.0.0.1", READER_PORT), TIMEOUT) as connection:
+        incoming = connection.makefile("rb")
+        yield lambda request: exchange(connection, incoming, request)
+
+
+def exchange(connection, incoming, request):
+    connection.sendall(f"{request}\n".encode())
+    lines = [incoming.readline()]
+    while lines[-1].startswith(b"{"):
+        lines.append(incoming.readline())
+    return tuple(lines)
+
+
 def operate(request):
     """Returns the lines of the reply to an operator's request."""
     with socket.create_connection(("127.0.0.1", OPERATOR_PORT), TIMEOUT) as connection:
-        connection.sendall(f"{request}\n".encode())
-        incoming = connection.makefile("rb")
-        lines = [incoming.readline()]
-        while lines[-1].startswith(b"{"):
-            lines.append(incoming.readline())
-        return tuple(lines)
+        return exchange(connection, connection.makefile("rb"), request)
 
 
 def collect_until(is_done):
