@@ -209,6 +209,13 @@ fn Model.close_due(edit self, now: Moment) -> List<Report> {
   reports
 }
 
+// Whether billing is spared a report: it has no usage, and the revision that it replaces had none.
+fn Model.spares(self, report: Report) -> Bool {
+  @reports
+    .filter(it => it.session == report.session and report.revision - it.revision is 0 | 1)
+    .all(it => it.usage.up + it.usage.down == 0)
+}
+
 // ## Running both
 
 type Trial { state: State = State(), model: Model = Model {}, now: Moment = Moment.epoch() }
@@ -368,4 +375,29 @@ test "a simulated network's sessions are reported as the model says" (trouble: P
   }
 
   trial.wait_out()
+}
+
+// Drawn records seldom have no bytes. Here one position has a claim with none, and two with some.
+test "however a session's bytes come and go, those of its nonempty reports add up to its usage" {
+  records = [(0, 0), (5, 0), (0, 7)].map(((up, down)) => {
+    samples.at(1, Part { ..samples.part(1, 0, :released), up, down })
+  })
+
+  for choices in 0..3.pow(5) {
+    var trial = Trial {}
+    for round in 0..5 {
+      chosen = records[choices / 3.pow(round) % 3]
+      trial.send(chosen)
+      trial.choose(chosen)
+      trial.wait_out()
+
+      reports = trial.state.reports.all().values()
+      billed = reports.filter(report => not report.is_empty())
+      expect billed == reports.filter(report => not trial.model.spares(report))
+      expect billed.sum(report => report.added_up) == chosen.part.up
+      expect billed.sum(report => report.added_down) == chosen.part.down
+      expect (billed.last()?.usage.up else 0) == chosen.part.up
+      expect (billed.last()?.usage.down else 0) == chosen.part.down
+    }
+  }
 }
