@@ -132,6 +132,10 @@ When an operator settles (src/settling.stet, src/slot.stet and src/operators.ste
 
 The `usage` that `show` gives is proved just as a report's is.
 
+Once a page's reports have been read (src/readers.stet):
+- `nonempty` leaves out exactly those whose usage and added bytes are all 0, and plain `collect` leaves out none. The rest are unchanged and in order.
+- What's left out makes no difference to the sum of any session's `added_up` or `added_down`.
+
 Every change to the store keeps these rules, including a change that's added later (`State.rules`). They're also checked as the collector runs, and a change that broke one wouldn't be saved:
 - No claim or published report is changed, renumbered or removed.
 - Another claim comes to count only in a change that leaves its position settled, and adds no claim to it.
@@ -141,7 +145,7 @@ These hold of a new store, and every change keeps them true (src/validity.stet).
 - A session's `added_up` and `added_down` add up to its latest usage, and its latest `revision` is the number of its reports.
 - Each saved record's session is either still open, or has a latest report that accounts for all of its records.
 - A session is marked to be closed without waiting only if it has every position up to an end, and none after that. A new settlement marks it exactly when that's true of its first end.
-- Reports are numbered from 1, with none missing. A page (src/readers.stet) has each one in its range once and in order, and is empty only if the reader has them all.
+- Reports are numbered from 1, with none missing. A page (src/readers.stet) has each one in its range once and in order, before any is left out, and its range is empty only if the reader has them all.
 
 These proofs assume that the store works as documented, both in its tables and in saving a change before it says so.
 
@@ -151,10 +155,11 @@ A session is closed only if it's marked as above, or has had nothing new for the
 ## What's only tested
 - That a session does get closed once it's due, each gap's kind, where portions are divided and what each one says, and that a report's lists are in order and have no repeats. Every reply and report, and its time, is compared with a plain model's in src/model.tests.
 - That `disputes` lists just the positions in dispute, in order and a hundred at a time (src/model.tests and src/main.tests).
+- That a reader of `nonempty` gets each report with bytes once from page to page, whatever other readers ask (src/main.tests), and that its latest report of a session has the latest totals (src/model.tests). Each page comes promptly through 200,000 empty reports (test/many_empty.py).
 - That sweeps are given the right time and `--wait`, the minute of grace after a start or a failed save, and that neither steady traffic nor a clock that's set back keeps a silent session open (src/main.tests).
 - Cutting a stream into frames, refusing invalid ones, passing the rest to the store, and the letter for each reply. So are reading a request, writing a reply's JSON and its `end` line, the words of each verdict, and the simulator.
 - That acknowledged records and settlements, and published reports, survive crashes, power failures and a full disk, and that gateways, readers and operators can act at the same time (src/main.tests).
-- That older data opens with its overlaps in dispute, and its reports unchanged (test/older_data.py).
+- That older data opens with its overlaps in dispute, and its reports unchanged (test/older_data.py), and that its empty ones can be skipped (test/older_reports.py).
 - The largest sessions, through the built program (test/largest.py). Their reports are up to 22 MB, and twenty readers collect them at once in 128 MB of memory. Operators list, show and settle them in as much (test/largest_disputes.py).
 
-On four cores, the collector took 2 million records from eight simulated gateways in 54 seconds, using 110 MB of memory and 250 MB of disk. That was before it kept an index of disputes, which costs up to a tenth more time. Among as many records, building that index took a second, and a page of `disputes` took at most 3 ms.
+On four cores, the collector took 2 million records from eight simulated gateways in 54 seconds, using 110 MB of memory and 250 MB of disk. That was before it kept an index of disputes, which costs up to a tenth more time. Among as many records, building that index took a second, and a page of `disputes` took at most 3 ms. Skipping 200,000 empty reports took 0.2 seconds, in 800 requests.

@@ -5,6 +5,7 @@ import net
 import server/listener
 import server/store
 import ./page_text
+import ./record { SessionId }
 import ./state { database, Report, State }
 
 const max_line_size = 64
@@ -65,7 +66,7 @@ fn send_page(edit connection: listener.Connection, request: Request) {
   // Reports never change, so the page is the same after waiting for memory.
   page = store.read_state(database.state(), state => plan_page(state, after))
   connection.reserve_memory(page.items * memory_per_item)
-  reports = store.read_state(database.state(), state => selected_on(state, page, selection))
+  reports = store.read_state(database.state(), state => select(reports_on(state, page), selection))
   page_text.write(reports, page.last, text => connection.send(text))
 }
 
@@ -113,9 +114,31 @@ fn reports_on(state: State, page: Page) -> List<(Int, Report)> {
   state.reports.all().after(page.after).through(page.last).to_list()
 }
 
-fn selected_on(state: State, page: Page, selection: Selection) -> List<(Int, Report)> {
-  var reports = reports_on(state, page)
-  if selection is :nonempty { reports.retain(((_, report)) => not report.is_empty()) }
+// This is README.md's rule, written out so that the claims don't take it from the code.
+spec fn asks_for(selection: Selection, report: Report) -> Bool {
+  selection is :all
+    or [report.usage.up, report.usage.down, report.added_up, report.added_down].any(n => n != 0)
+}
+
+spec fn added_up(reports: [(Int, Report)], id: SessionId) -> Int {
+  reports.sum(row => if row.1.session == id { row.1.added_up } else { 0 })
+}
+
+spec fn added_down(reports: [(Int, Report)], id: SessionId) -> Int {
+  reports.sum(row => if row.1.session == id { row.1.added_down } else { 0 })
+}
+
+fn select(take reports: List<(Int, Report)>, selection: Selection) -> List<(Int, Report)> {
+  // A reader gets just the reports that it asked for, unchanged and in their order.
+  claim identical(result, reports.filter(row => asks_for(selection, row.1)))
+
+  // No session is billed more or less because of what was left out.
+  claim every id: SessionId {
+    added_up(result, id) == added_up(reports, id)
+      and added_down(result, id) == added_down(reports, id)
+  }
+
+  reports.retain(((_, report)) => selection is :all or not report.is_empty())
   reports
 }
 
