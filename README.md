@@ -114,11 +114,12 @@ Those leave the connection open. As for readers, `error bad_request`, `error try
 
 ## What's proved
 When a record arrives (src/state.stet, src/gateways.stet and src/wire.stet):
-- It's accepted exactly when its position is empty and its session isn't full. A repeat of an accepted record is a duplicate, and no record displaces one. Only a new record gets `Q`, and only at the limits above. Counting a session's rivals toward its limit is only tested.
-- A record that's answered `A`, `D` or `O` is saved, and nothing else is. A new part or rival leaves its session open and starts its wait afresh, and a repeated or refused record changes nothing.
-- It changes no session with another opening gateway, boot or number, so a reused number can't touch the older session.
-- Apart from `T` and `?`, the replies that a connection sends are those of its latest change to the store, and only once that has succeeded.
-- A record that was encoded is decoded unchanged.
+- A valid record is accepted exactly when its position is empty and its session isn't full. A repeat of an accepted record is a duplicate, and no record displaces one. Only a new record gets `Q`, and only at the limits above. Counting a session's rivals toward its limit is only tested.
+- A record that's answered `A`, `D` or `O` is saved, and one that's answered `I` or `Q` isn't. One that got `T`, or no reply, may have been.
+- No reply but `T` or `?` is sent until the save has succeeded.
+- A new part or rival leaves its session open and starts its wait afresh, and a repeated or refused record changes nothing.
+- A record changes no session with another opening gateway, boot or number, so a reused number can't touch the older session, as long as the gateway took a new boot number.
+- A record that this program encodes is decoded unchanged. That its bytes are laid out as in the table above is only tested.
 
 A report is made of all the records that are saved for its session when it's closed, and no other's (src/state.stet and src/stitch.stet):
 - Its bytes are the sum of the accepted parts, and its portions add up to the same.
@@ -126,38 +127,38 @@ A report is made of all the records that are saved for its session when it's clo
 - Each place where something is missing is listed as a gap, and no other place is. The overlaps are just the positions that have rivals, with all of those.
 
 When an operator settles (src/settling.stet, src/slot.stet and src/operators.stet):
-- The verdict is the first refusal above that applies, or else `ok`. It's only sent once its change to the store has succeeded.
-- The chosen claim then counts. No claim is lost, altered, renumbered or invented, and no other position or session changes.
+- The reply is the first refusal above that applies, or else `ok`, which isn't sent until the save has succeeded.
+- The chosen claim then counts. No claim is lost, altered, renumbered or invented, and no other position or session changes. That `disputes` shows each claim under its right number is only tested.
 - A refused or repeated settlement changes nothing. Any other leaves its session open for a report, without restarting its wait or using its room.
 
-The `usage` that `show` gives is proved just as a report's is.
+What's proved of a report's `usage` is also proved of the one that `show` gives.
 
-Once a page's reports have been read (src/readers.stet):
-- `nonempty` leaves out exactly those whose usage and added bytes are all 0, and plain `collect` leaves out none. The rest are unchanged and in order.
+When a reader collects a page (src/readers.stet):
+- Of the reports that the page covers, `nonempty` leaves out exactly those whose usage and added bytes are all 0, and plain `collect` leaves out none. The rest are unchanged and in order.
 - What's left out makes no difference to the sum of any session's `added_up` or `added_down`.
 
-Every change to the store keeps these rules, including a change that's added later (`State.rules`). They're also checked as the collector runs, and a change that broke one wouldn't be saved:
+Every change to the saved data keeps these rules, and so must any that a later version adds (`State.rules`). They're also checked as the collector runs, and a change that broke one wouldn't be saved:
 - No claim or published report is changed, renumbered or removed.
-- Another claim comes to count only in a change that leaves its position settled, and adds no claim to it.
+- Which claim counts can change only as its position is settled, and only to a claim that it already had.
 - Report numbers never skip or go back.
 
-These hold of a new store, and every change keeps them true (src/validity.stet). Nothing checks them as the collector runs, so they aren't proved of data that an earlier version saved:
+These are proved of data that this version saved from the start (src/validity.stet). They're neither proved nor checked of data that an earlier version saved:
 - A session's `added_up` and `added_down` add up to its latest usage, and its latest `revision` is the number of its reports.
 - Each saved record's session is either still open, or has a latest report that accounts for all of its records.
-- A session is marked to be closed without waiting only if it has every position up to an end, and none after that. A new settlement marks it exactly when that's true of its first end.
-- Reports are numbered from 1, with none missing. A page (src/readers.stet) has each one in its range once and in order, before any is left out, and its range is empty only if the reader has them all.
+- A session is marked *ready*, to be closed without waiting, only if it has every position up to its first end, and none after. A new settlement always marks such a session.
+- Reports are numbered from 1, with none missing. A page covers the next ones after N, each once and in order, and covers none only if none follows N (src/readers.stet).
 
 These proofs assume that the store works as documented, both in its tables and in saving a change before it says so.
 
 ## What's checked as it runs
-A session is closed only if it's marked as above, or has had nothing new for the whole wait. A proof can't see into the index that finds such sessions, so this is checked each time that one is closed. It's proved that a sweep publishes nothing that fails the check.
+A session is closed only if it's ready, or has had nothing new for the whole wait, by the machine's clock. Finding such sessions isn't proved, so each one is checked as it's closed. It's proved that no report is published for one that fails the check.
 
 ## What's only tested
 - That a session does get closed once it's due, each gap's kind, where portions are divided and what each one says, and that a report's lists are in order and have no repeats. Every reply and report, and its time, is compared with a plain model's in src/model.tests.
 - That `disputes` lists just the positions in dispute, in order and a hundred at a time (src/model.tests and src/main.tests).
 - That a reader of `nonempty` gets each report with bytes once from page to page, whatever other readers ask (src/main.tests), and that its latest report of a session has the latest totals (src/model.tests). Each page comes promptly through 200,000 empty reports (test/many_empty.py).
-- That sweeps are given the right time and `--wait`, the minute of grace after a start or a failed save, and that neither steady traffic nor a clock that's set back keeps a silent session open (src/main.tests).
-- Cutting a stream into frames, refusing invalid ones, passing the rest to the store, and the letter for each reply. So are reading a request, writing a reply's JSON and its `end` line, the words of each verdict, and the simulator.
+- That closing uses the right time and `--wait`, that gateways get up to a minute to reconnect after a start or a failed save, and that neither steady traffic nor a clock that's set back keeps a silent session open (src/main.tests).
+- Cutting a stream into frames, refusing invalid ones, passing the rest to the store, and the letter for each reply. So are reading a request, passing it to the proved code, writing the reply's words, JSON and `end` line, and the simulator.
 - That acknowledged records and settlements, and published reports, survive crashes, power failures and a full disk, and that gateways, readers and operators can act at the same time (src/main.tests).
 - That older data opens with its overlaps in dispute, and its reports unchanged (test/older_data.py), and that its empty ones can be skipped (test/older_reports.py).
 - The largest sessions, through the built program (test/largest.py). Their reports are up to 22 MB, and twenty readers collect them at once in 128 MB of memory. Operators list, show and settle them in as much (test/largest_disputes.py).
