@@ -2,13 +2,13 @@
 import json
 import tasks
 import server/scenarios {
-  checkpoint, close, connect_to, kill, move_clock, power_loss, send_sigterm, set_disk_fault, start,
-  wait, write_bytes,
+  checkpoint, close, connect_to, kill, main_host, move_clock, power_loss, send_sigterm,
+  set_disk_fault, start, wait, write_bytes, write_bytes_until,
 }
 import ./record { ByteCount, Part, Position, Reason, Record, SessionId }
 import ./samples { at, part, session, summary }
 import ./state { Dispute, Preview, Report }
-import ./stitch { Piece }
+import ./stitch { Gap, Piece }
 import ./wire
 
 with scenarios
@@ -320,6 +320,105 @@ test "however the clock is moved, each acknowledged byte is soon reported" {
 
     wait(1m + 12s)  // The store's time stands still through a step back of up to a minute.
     expect collect_all().map(report => report.added_up).sorted() == [1, 2]
+  })
+}
+
+// ## Pauses and steps of the clock
+
+// Sleeps until this long after `began`, by time that really passes.
+fn sleep_until(began: MonotonicTime, offset: Duration) {
+  _ = tasks.sleep(began + offset - Clock.monotonic())
+}
+
+// Plays a gateway that sends a round of records at each interval, whether or not it's answered. A
+// round has 10 bytes for each of its sessions, and the last one ends them.
+fn keep_sending(gateway: u32, sessions: Int, rounds: Int, interval: Duration) {
+  (name, began) = ("gateway-{gateway}", Clock.monotonic())
+  var replies = List<u8>()
+  for round in 0..rounds {
+    sleep_until(began, interval * round)
+    sent = part(gateway, 10, if round == rounds - 1 { :released } else { :time_limit })
+    frames = List.filled_by(sessions, number => {
+      wire.encode(at(round + 1, sent, of: SessionId { gateway, boot: 1, number: u32(number) }))
+    })
+
+    replies.extend(write_bytes(name, frames.join([]), 100ms).bytes())
+  }
+
+  owed = sessions * rounds - replies.size
+  if owed > 0 {
+    replies.extend(write_bytes_until(name, [], 2h, reply => reply.bytes().size == owed).bytes())
+  }
+
+  expect replies == "A".repeat(sessions * rounds).bytes
+}
+
+// Pauses the collector, and returns as it resumes.
+fn pause(time: Duration) {
+  main_host().pause(time)
+  wait(time)
+}
+
+// The only record of a session that goes silent.
+const lone_record = at(1, part(1, 5, :time_limit))
+
+fn expect_abandoned(reports: [Report]) {
+  expect reports.map(summary) == ["revision 1 incomplete 5 +5"]
+  expect reports[0].usage.gaps == [Gap { kind: :end, after: 1, before: none }]
+}
+
+test "a pause that's longer than the wait abandons only the session that was silent" {
+  with_options(["--wait", "5s"], () => {
+    wait(6s)
+    began = Clock.monotonic()
+    _ = tasks.all(
+      () => keep_sending(2, 1000, 15, 1s),
+      () => {
+        expect send("a", [lone_record]) == "A"
+        sleep_until(began, 1500ms)
+        pause(8s)
+      },
+    )
+
+    sleep_until(began, 9500ms + 8s)
+    asked_at = Moment.from_ms(checkpoint().at)
+    reports = collect_all()
+    expect_abandoned(reports.filter(report => report.session == session))
+    expect reports.all(report => report.closed_at <= asked_at)
+    expect reports.filter(report => report.session != session).map(summary)
+      == List.filled(1000, "revision 1 complete 150 +150")
+  })
+}
+
+test "a short pause across the end of a wait cuts no session short" {
+  with_options(["--wait", "5s"], () => {
+    wait(6s)
+    _ = tasks.all(
+      () => tasks.map_index(4, i => keep_sending(u32(i), 250, 4, 4s)),
+      () => {
+        wait(3500ms)
+        pause(2s)
+      },
+    )
+
+    wait(2s)
+    expect summaries() == List.filled(1000, "revision 1 complete 40 +40")
+  })
+}
+
+test "pauses that keep recurring don't keep a silent session open" {
+  with_server(() => {
+    wait(11s)
+    began = Clock.monotonic()
+    expect send("a", [lone_record]) == "A"
+    for round in 0..12 {
+      sleep_until(began, 5s * round + 1s)
+      pause(2s)
+      sleep_until(began, 5s * round + 4s)
+      if round == 1 { expect collect_all().is_empty() }
+    }
+
+    expect_abandoned(collect_all())
   })
 }
 
