@@ -1,6 +1,7 @@
 // The background work that closes sessions.
 import tasks
 import server/rules
+import ./pauses { Pauses, RecentPauses }
 import ./state { database }
 
 const sweep_interval = 1s
@@ -24,6 +25,12 @@ pub fn LatestOutage.ended_at(self) -> MonotonicTime { @end }
 
 // Runs until it's canceled.
 pub fn run(wait: Duration) {
+  with Pauses = RecentPauses(wait, Clock.monotonic()) {
+    tasks.cancel_when(() => keep_sweeping(wait), pauses.watch)
+  }
+}
+
+fn keep_sweeping(wait: Duration) {
   while tasks.sleep(sweep_interval) is :woke {
     sweep(wait) catch e {
       if not tasks.is_canceled() { Log.line("can't close sessions, and will try again: {e}") }
@@ -34,9 +41,12 @@ pub fn run(wait: Duration) {
 // While whole sessions keep coming, a sweep may never end. So it reads the clock for each change.
 fn sweep(wait: Duration) {
   loop {
-    abandons_from = Outages.ended_at() + min(wait, time_to_reconnect)
-    silence: Duration? = if Clock.monotonic() >= abandons_from { wait } else { none }
+    // A session is only abandoned if it was due by this time.
+    as_of = pauses.caught_up_to()
+    may_abandon = as_of >= Outages.ended_at() + min(wait, time_to_reconnect)
     changed = database.change(rules.no_caller(), (state, tx) => {
+      silence: Duration? = if may_abandon { wait + (Clock.monotonic() - as_of) } else { none }
+
       // Just after a start, it may be the clock that's behind, and it'll soon be put right.
       restarted = if silence is none { 0 } else { state.restart_future_waits(tx.now) }
       restarted + state.close_due(tx.now, silence)

@@ -422,6 +422,57 @@ test "pauses that keep recurring don't keep a silent session open" {
   })
 }
 
+test "after a pause, gateways get as long as it lasted, but at least a minute and at most a wait" {
+  (length, time_to_catch_up) = each((1s, 1m), (90s, 90s), (9m, 2m))
+  with_options(["--wait", "2m"], () => {
+    whole = SessionId { ..session, number: 8 }
+    expect send("a", [lone_record]) == "A"
+    wait(119500ms)
+    pause(length)
+    resumed_at = Clock.monotonic()
+
+    expect send("a", [at(1, part(1, 2, :released), of: whole)]) == "A"
+    wait(1s)
+    expect collect_all().map(report => report.session) == [whole]
+    sleep_until(resumed_at, time_to_catch_up - 500ms)
+    expect collect_all().size == 1
+    sleep_until(resumed_at, time_to_catch_up + 1s)
+    expect_abandoned(collect_all()[1..])
+  })
+}
+
+test "a pause doesn't use up the time that gateways have to reconnect after a start" {
+  with_server(() => {
+    expect send("a", [lone_record]) == "A"
+    kill()
+    move_clock(2h)
+    start([])
+    wait(9s)
+    pause(5s)
+    wait(3s)
+    expect send("b", [at(2, part(1, 7, :released))]) == "A"
+    wait(1s)
+    expect summaries() == ["revision 1 complete 12 +12"]
+  })
+}
+
+test "after a pause, neither steady traffic nor a slow disk keeps a silent session open" {
+  delay = each(300ms, 2s)
+  with_options(["--wait", "3s"], () => {
+    expect send("a", [lone_record]) == "A"
+    pause(5s)
+    set_disk_fault(:slow(delay))
+    for position in 1..=20 {
+      frame =
+        wire.encode(at(position, part(1, 1, :time_limit), of: SessionId { ..session, number: 8 }))
+      expect write_bytes("b", frame, 1m).bytes() == "A"
+    }
+
+    set_disk_fault(:ok)
+    expect_abandoned(collect_all())
+  })
+}
+
 const short_wait = 5s
 
 // Something that happens to the collector's time, `after` the one before it has ended.
@@ -733,7 +784,8 @@ test "confirming an abandoned session's claim brings a report, with no second wa
   with_operators("1h", () => {
     id = SessionId { ..session, number: 9 }
     expect send("a", [5, 6].map(up => at(1, part(1, up, :time_limit), of: id))) == "AO"
-    wait(1h + 1s)
+    wait(58m)  // So long a wait moves the time in jumps, which the collector takes for pauses.
+    wait(2m + 1s)
     expect summaries() == ["revision 1 incomplete 5 +5"]
     expect operate("settle 1 1 9 1 1 of 2") == "ok\n"
     wait(1s)
