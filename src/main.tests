@@ -473,6 +473,57 @@ test "after a pause, neither steady traffic nor a slow disk keeps a silent sessi
   })
 }
 
+test "a clock that steps forward cuts no session short, and gives its report the new time" {
+  with_options([], () => {
+    wait(2m)
+    began = Clock.monotonic()
+    expect send("a", [lone_record]) == "A"
+    wait(3s)
+    move_clock(1h)
+    wait(began + 59m - Clock.monotonic())
+    expect ask("collect 0\n") == "end 0\n"
+
+    sent_at = Moment.from_ms(checkpoint().at)
+    expect send("a", [at(2, part(1, 7, :released))]) == "A"
+    wait(1s)
+    reports = collect_all()
+    expect reports.map(summary) == ["revision 1 complete 12 +12"]
+    expect sent_at <= reports[0].closed_at <= sent_at + 1100ms
+  })
+}
+
+test "a clock that goes back and is put right leaves a session its whole wait" {
+  with_options([], () => {
+    wait(2m)
+    began = Clock.monotonic()
+    expect send("a", [lone_record]) == "A"
+    move_clock(-2h)
+    wait(3s)
+    move_clock(2h)
+    wait(began + 59m - Clock.monotonic())
+    expect ask("collect 0\n") == "end 0\n"
+    wait(3m)
+    expect_abandoned(collect_all())
+  })
+}
+
+test "steps that keep recurring neither shorten a wait nor keep a silent session open" {
+  step = each(3s, -5s)
+  with_server(() => {
+    wait(11s)
+    began = Clock.monotonic()
+    expect send("a", [lone_record]) == "A"
+    for round in 0..15 {
+      move_clock(step)
+      sleep_until(began, 4s * round + 1s)
+      if round == 2 { expect collect_all().is_empty() }
+      sleep_until(began, 4s * round + 4s)
+    }
+
+    expect_abandoned(collect_all())
+  })
+}
+
 const short_wait = 5s
 
 // Something that happens to the collector's time, `after` the one before it has ended.
