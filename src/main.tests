@@ -289,16 +289,21 @@ test "a session that was heard while the clock was a year fast is still abandone
   })
 }
 
-test "a clock that's slow just after a start, and then put right, cuts no session short" {
+test "a clock that's wrong just after a start, and then put right, cuts no session short" {
+  error = each(-24h, 24h)
   with_options([], () => {
     expect send("a", [at(1, part(1, 5, :time_limit))]) == "A"
     kill()
-    move_clock(-24h)
+    move_clock(error)
     start([])
     wait(30s)
-    move_clock(24h)
+    move_clock(-error)
     wait(2m)
     expect collect_all().is_empty()
+    wait(56m)
+    expect collect_all().is_empty()
+    wait(4m)
+    expect collect_all().map(report => report.added_up) == [5]
   })
 }
 
@@ -528,7 +533,7 @@ const short_wait = 5s
 
 // Something that happens to the collector's time, `after` the one before it has ended.
 data Upset { after: Lull, kind: UpsetKind }
-type UpsetKind = pause(Span)
+type UpsetKind = pause(Span) | step(Span, StepScale)
 type Lull = Duration where 200ms <= it <= 6s
 type Span = Duration where 1s <= it <= 12s
 type Upsets = List<Upset> where 1 <= it.size <= 4
@@ -536,15 +541,23 @@ type Upsets = List<Upset> where 1 <= it.size <= 4
 // The time between a live gateway's records, which leaves room within the wait for their saves.
 type Interval = Duration where 1s <= it <= 4700ms
 
+table StepScale | factor: Int {
+  forward       | 1
+  back          | -1
+  far_forward   | 100_000
+  far_back      | -100_000
+}
+
 fn Upset.length(self) -> Duration {
-  :pause(span) = @kind
-  @after + span
+  @after + if @kind is :pause(span) { span } else { 0s }
 }
 
 fn Upset.play(self) {
   wait(@after)
-  :pause(span) = @kind
-  pause(span)
+  match @kind {
+    :pause(span) => pause(span)
+    :step(span, scale) => move_clock(span * scale.factor)
+  }
 }
 
 test "whatever upsets the collector's time, a session whose gateway keeps sending stays whole" (
@@ -591,6 +604,26 @@ test "however upsets keep recurring, a silent session is reported" (upsets: Upse
       }
     }
 
+    expect_abandoned(collect_all())
+  })
+}
+
+test "whatever has upset the collector's time, a later session's wait is exact, across a restart too" (
+  upsets: Upsets,
+  is_restarted: Bool,
+) {
+  with_options(["--wait", "70s"], () => {
+    for upset in upsets { upset.play() }
+    began = Clock.monotonic()
+    expect send("a", [lone_record]) == "A"
+    if is_restarted {
+      kill()
+      start([])
+    }
+
+    sleep_until(began, 69500ms)
+    expect collect_all().is_empty()
+    sleep_until(began, 71500ms)
     expect_abandoned(collect_all())
   })
 }
