@@ -16,8 +16,8 @@
 10. A session's added bytes sum to its latest usage, which counts exactly one claim for each position.
 11. A reader of `collect N nonempty` that goes on from each M misses no report that has bytes, and gets none twice.
 12. What one reader asks for never changes what another gets.
-13. A pause never makes a running collector abandon a session whose gateway kept sending within the wait.
-14. A session that stays silent is reported, with all of its acknowledged bytes, even if pauses keep recurring, traffic is heavy or the disk is slow.
+13. Neither a pause nor a clock step makes a running collector abandon a session whose gateway kept sending within the wait.
+14. A session that stays silent is reported, with all of its acknowledged bytes, even if pauses or steps keep recurring, traffic is heavy or the disk is slow.
 
 ## Other rules
 - The first claim for a position counts until an operator chooses another.
@@ -28,8 +28,9 @@
 - Anyone who can reach a port may use it, and that includes the operators' port.
 - 128 MB of memory is advice. The collector starts with less.
 - A new part or a new rival starts a session's wait afresh. A repeated or refused record doesn't, and nor does a settlement.
-- The wait is measured by the machine's clock, so a step forward counts as silence. If the clock is set back to before a session's latest record, that session's wait starts afresh.
-- After a pause of a second or more, gateways get as long to catch up as it lasted, but at least a minute, and never more than the wait. Only time when the collector runs counts toward that, and a later pause doesn't renew it. Meanwhile a session is only abandoned if it was due before the pause.
+- If a start finds the clock set back to before a session's latest record, that session's wait starts afresh.
+- If the clock is set back while the collector runs, it may have been fast at the start. So sessions from before the start wait that much longer, but not past one wait after the start.
+- After a pause of a second or more, gateways get as long to catch up as it lasted, but at least a minute, and never more than the wait. Only time when the collector runs counts toward that, and a later pause doesn't renew it. Meanwhile a session is only abandoned if it was due before the pause. A step forward is treated as the shortest pause, since a suspended machine shows as one.
 - A changed `--wait` applies to sessions that are already open.
 - For a minute (or the wait, if that's shorter) after the collector starts or answers any gateway with `T`, no session is abandoned, so that gateways can reconnect and send what they were holding. So while saves keep failing, only whole sessions are closed. An unfinished session that a settlement opens again waits out that minute too.
 - A session that has every position up to its end is closed without waiting, even if a handover in it doesn't join up, since no later record could mend that.

@@ -3,6 +3,7 @@ import tasks
 import server/rules
 import ./pauses { Pauses, RecentPauses }
 import ./state { database }
+import ./steady_clock { SteadyClock }
 
 const sweep_interval = 1s
 
@@ -24,34 +25,42 @@ pub fn LatestOutage.note(edit self, now: MonotonicTime) { @end = now }
 pub fn LatestOutage.ended_at(self) -> MonotonicTime { @end }
 
 // Runs until it's canceled.
-pub fn run(wait: Duration) {
-  with Pauses = RecentPauses(wait, Clock.monotonic()) {
-    tasks.cancel_when(() => keep_sweeping(wait), pauses.watch)
+pub fn run(wait: Duration, clock: SteadyClock) {
+  with Pauses = RecentPauses(wait, Clock.monotonic(), Clock.now()) {
+    tasks.cancel_when(() => keep_sweeping(wait, clock), pauses.watch)
   }
 }
 
-fn keep_sweeping(wait: Duration) {
+fn keep_sweeping(wait: Duration, clock: SteadyClock) {
   while tasks.sleep(sweep_interval) is :woke {
-    sweep(wait) catch e {
+    sweep(wait, clock) catch e {
       if not tasks.is_canceled() { Log.line("can't close sessions, and will try again: {e}") }
     }
   }
 }
 
 // While whole sessions keep coming, a sweep may never end. So it reads the clock for each change.
-fn sweep(wait: Duration) {
+fn sweep(wait: Duration, clock: SteadyClock) {
   loop {
     // A session is only abandoned if it was due by this time.
     as_of = pauses.caught_up_to()
-    may_abandon = as_of >= Outages.ended_at() + min(wait, time_to_reconnect)
+    silence = silence_to_abandon(wait, clock, as_of)
     changed = database.change(rules.no_caller(), (state, tx) => {
-      silence: Duration? = if may_abandon { wait + (Clock.monotonic() - as_of) } else { none }
-
-      // Just after a start, it may be the clock that's behind, and it'll soon be put right.
-      restarted = if silence is none { 0 } else { state.restart_future_waits(tx.now) }
-      restarted + state.close_due(tx.now, silence)
+      now = clock.read_for(edit state)
+      restarted = if silence is none { 0 } else { state.restart_future_waits(now) }
+      restarted + state.close_due(clock.at(as_of), silence, closed_at: tx.now)
     })
 
     if changed == 0 { return }
   }
+}
+
+// Returns how long a session has to have been silent by `as_of`, or none if none may be abandoned.
+fn silence_to_abandon(wait: Duration, clock: SteadyClock, as_of: MonotonicTime) -> Duration? {
+  if as_of < Outages.ended_at() + min(wait, time_to_reconnect) { return none }
+  if as_of >= clock.started_at + wait { return wait }
+
+  // Only a session from before the start can be due so soon. If the machine's clock has been set
+  // back since, it may have been fast at the start, and made that session's silence seem longer.
+  wait + clock.machine_setback()
 }

@@ -6,6 +6,7 @@ import server/saved_state
 import ./closer { Outages }
 import ./record { Record }
 import ./state { database, State }
+import ./steady_clock { SteadyClock }
 import ./wire { frame_size, Reply }
 
 // Records that have arrived together are saved together, so that they share one wait for the disk.
@@ -22,7 +23,7 @@ pub const options: listener.Options = listener.Options {
   http: true,
 }
 
-pub fn handle_connection(edit connection: listener.Connection) {
+pub fn handle_connection(edit connection: listener.Connection, clock: SteadyClock) {
   // Apart from the two errors, a gateway is only sent the replies of a save that has just
   // succeeded.
   claim before listener.Connection.send(_, bytes) {
@@ -38,7 +39,7 @@ pub fn handle_connection(edit connection: listener.Connection) {
     // Without the marker there's no telling where the next record begins.
     if records.is_empty() { return connection.send([Reply.not_a_record.code]) }
 
-    replies = save(records) catch e {
+    replies = save(records, clock) catch e {
       Log.line("can't save records: {e}")
       Outages.note(Clock.monotonic())
       return connection.send([Reply.try_later.code])
@@ -61,12 +62,15 @@ fn read_batch(edit connection: listener.Connection) -> List<Record?> {
   records
 }
 
-fn save(records: [Record?]) -> List<Reply> {
+fn save(records: [Record?], clock: SteadyClock) -> List<Reply> {
   claim if succeeds {
     last saved_state.Database<State>.change<List<Reply>> returned replies and replies == result
   }
 
-  database.change(rules.no_caller(), (state, tx) => state.receive_batch(records, tx.now))
+  database.change(rules.no_caller(), (state, _) => {
+    now = clock.read_for(edit state)
+    state.receive_batch(records, now)
+  })
 }
 
 // A gateway sends again whatever got no reply, so it needn't be told why a connection ended.

@@ -14,6 +14,7 @@ import ./operators
 import ./readers
 import ./simulator
 import ./state { database }
+import ./steady_clock { SteadyClock }
 import ./traffic
 
 type Wait = Duration where it > 0s, "must be more than 0s"
@@ -40,14 +41,15 @@ data Simulate {
 }
 
 fn serve_gateways(address: net.Address, wait: Duration) {
+  clock = SteadyClock.start(database.state().clock_lead)
   has_listened = listener.serve(
     address.host,
     address.port,
     gateways.options,
     port => Console.line("listening for gateways on {address.line_with_port(port)}"),
-    connection => gateways.handle_connection(edit connection),
+    connection => gateways.handle_connection(edit connection, clock),
     gateways.send_goodbye,
-    background: () => closer.run(wait),
+    background: () => closer.run(wait, clock),
   )
   if not has_listened { tasks.quit(1) }
 }

@@ -323,7 +323,7 @@ test "however the clock is moved, each acknowledged byte is soon reported" {
       start([])
     }
 
-    wait(1m + 12s)  // The store's time stands still through a step back of up to a minute.
+    wait(22s)  // After a restart, that's the time to reconnect and then a wait that starts afresh.
     expect collect_all().map(report => report.added_up).sorted() == [1, 2]
   })
 }
@@ -525,6 +525,33 @@ test "steps that keep recurring neither shorten a wait nor keep a silent session
       sleep_until(began, 4s * round + 4s)
     }
 
+    expect_abandoned(collect_all())
+  })
+}
+
+test "gateways get time to catch up after a step forward, since a suspended machine shows as one" {
+  with_server(() => {
+    wait(10s)
+    expect send("a", [lone_record]) == "A"
+    wait(9500ms)
+    move_clock(1h)
+    wait(5s)
+    expect send("a", [at(2, part(1, 7, :released))]) == "A"
+    wait(1s)
+    expect summaries() == ["revision 1 complete 12 +12"]
+  })
+}
+
+test "a step that the collector saw doesn't count as silence after a restart" {
+  with_options(["--wait", "5m"], () => {
+    expect send("a", [lone_record]) == "A"
+    move_clock(each(-2h, 2h))
+    wait(2s)
+    power_loss()
+    start([])
+    wait(4m + 57s)
+    expect collect_all().is_empty()
+    wait(3s)
     expect_abandoned(collect_all())
   })
 }

@@ -8,6 +8,7 @@ import ./traffic { Network, Percent }
 import ./wire { Reply }
 
 const wait = 3s
+const clock_lead = 5h  // The machine's clock, which dates reports, isn't the one that times waits.
 
 // ## The model
 
@@ -198,7 +199,7 @@ fn Model.close_due(edit self, now: Moment) -> List<Report> {
     Report {
       session: id,
       revision: earlier.size + 1,
-      closed_at: now,
+      closed_at: now + clock_lead,
       added_up: usage.up - earlier.sum(report => report.added_up),
       added_down: usage.down - earlier.sum(report => report.added_down),
       usage,
@@ -243,7 +244,7 @@ fn Trial.choose(edit self, record: Record) {
 fn Trial.tick(edit self) {
   @now += 1s
   seen = @state.report_count
-  closed = @state.close_due(@now, wait)
+  closed = @state.close_due(@now, wait, @now + clock_lead)
   published = @state.reports.all().after(seen).values()
   expect published.sorted_by(report => report.session) == @model.close_due(@now)
   expect closed == published.size and @state.report_count == @model.reports.size

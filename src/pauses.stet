@@ -20,15 +20,16 @@ data Pause { began_at: MonotonicTime, time_left: Duration }
 pub type RecentPauses {
   wait: Duration,
   checked_at: MonotonicTime,
+  checked_date: Moment,      // What the machine's clock said then.
   pauses: List<Pause> = [],  // Those that gateways are still catching up on, from the earliest.
 }
 
-pub fn RecentPauses.new(wait: Duration, now: MonotonicTime) -> RecentPauses {
-  RecentPauses { wait, checked_at: now }
+pub fn RecentPauses.new(wait: Duration, now: MonotonicTime, date: Moment) -> RecentPauses {
+  RecentPauses { wait, checked_at: now, checked_date: date }
 }
 
 // Notes any pause since the last check, and returns what `caught_up_to` does.
-pub fn RecentPauses.check(edit self, now: MonotonicTime) -> MonotonicTime {
+pub fn RecentPauses.check(edit self, now: MonotonicTime, date: Moment) -> MonotonicTime {
   gap = now - @checked_at
   was_paused = gap >= shortest_pause
   for edit pause in @pauses {
@@ -37,18 +38,20 @@ pub fn RecentPauses.check(edit self, now: MonotonicTime) -> MonotonicTime {
 
   @pauses.retain(pause => pause.time_left > 0s)
 
-  if was_paused {
+  // The monotonic clock stops while the machine is suspended, so that looks like a step forward.
+  if was_paused or date - @checked_date >= shortest_pause {
     time_left = min(max(gap, least_time_to_catch_up), @wait)
     @pauses.push(Pause { began_at: @checked_at, time_left })
   }
 
   @checked_at = now
+  @checked_date = date
   @pauses.first()?.began_at else now
 }
 
 // Returns the time up to which the collector has had the chance to read what gateways sent. That's
 // now, unless it has lately been paused.
-pub fn caught_up_to() -> MonotonicTime { Pauses.check(Clock.monotonic()) }
+pub fn caught_up_to() -> MonotonicTime { Pauses.check(Clock.monotonic(), Clock.now()) }
 
 // Runs until it's canceled.
 pub fn watch() {

@@ -1,4 +1,5 @@
-// What's kept about a session between its records, which decides when it's closed.
+// What's kept about a session between its records, which decides when it's closed. Its times are
+// the steady clock's.
 import server/store
 import ./record { max_records_per_session, Position, Reason }
 

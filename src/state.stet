@@ -67,6 +67,9 @@ pub type State {
 
   // How many items each report lists, so that memory can be set aside before a large one is read.
   pub readonly report_sizes: store.Table<Int, Int, store.OnDisk> = store.Table(),
+
+  // How far its steps have put the machine's clock ahead of the steady clock, which times waits.
+  pub clock_lead: Duration = 0s,
 }
 
 pub State is store.Tables
@@ -337,8 +340,9 @@ spec fn State.may_close(self, id: SessionId, now: Moment, wait: Duration?) -> Bo
 }
 
 // Closes some of the sessions that are ready, or that have been silent for `wait` if there is one.
-// Returns how many it closed, which is 0 only if none were due.
-pub fn State.close_due(edit self, now: Moment, wait: Duration?) -> Int {
+// Returns how many it closed, which is 0 only if none were due. `now` is by the steady clock, and
+// `closed_at` by the machine's.
+pub fn State.close_due(edit self, now: Moment, wait: Duration?, closed_at: Moment) -> Int {
   // **Reports.** Each one is made of all that's saved for its session, and nothing else.
   claim @report_count == old @report_count + result and identical(@slots, old @slots)
   claim result >= 0 and @reports.sum_change(old @reports, _ => 1) == result
@@ -382,14 +386,15 @@ pub fn State.close_due(edit self, now: Moment, wait: Duration?) -> Int {
   var records_read = 0
   for done, id in due {
     if records_read >= records_per_sweep { return done }
-    records_read += @close(id, now, wait)
+    records_read += @close(id, now, wait, closed_at)
   }
 
   due.size
 }
 
-// A clock that's set back leaves sessions that were last heard from in the future, and they'd stay
-// open until it caught up. This starts some of their waits afresh, and returns how many.
+// A clock that's set back across a restart leaves sessions that were last heard from in the future,
+// and they'd stay open until it caught up. This starts some of their waits afresh, and returns how
+// many.
 pub fn State.restart_future_waits(edit self, now: Moment) -> Int {
   // It closes nothing, and a session that it changes has the whole wait ahead of it.
   claim identical(@slots, old @slots) and identical(@reports, old @reports)
@@ -412,7 +417,7 @@ pub fn State.restart_future_waits(edit self, now: Moment) -> Int {
 }
 
 // Publishes a report of a session, and returns its number of records.
-fn State.close(edit self, id: SessionId, now: Moment, wait: Duration?) -> Int {
+fn State.close(edit self, id: SessionId, now: Moment, wait: Duration?, closed_at: Moment) -> Int {
   claim @report_count == old @report_count + 1 and identical(@slots, old @slots)
   claim @reports.differs_only_at(old @reports, @report_count)
   claim @reports.row(@report_count) is some(report)
@@ -435,7 +440,7 @@ fn State.close(edit self, id: SessionId, now: Moment, wait: Duration?) -> Int {
   @reports.insert(@report_count, Report {
     session: id,
     revision: progress.latest_report.revision,
-    closed_at: now,
+    closed_at,
     added_up: usage.up - earlier.up,
     added_down: usage.down - earlier.down,
     usage,

@@ -4,6 +4,9 @@ const wait = 100s
 
 fn second(n: Int) -> Moment { Moment.from_seconds(n) }
 
+// What the machine's clock says, which has no bearing on any wait.
+const date = Moment.epoch()
+
 fn State.receive_all(edit self, records: [Record], time: Int) -> Text {
   records.map(record => "{Char(@receive(record, second(time)).code)}").join("")
 }
@@ -11,7 +14,7 @@ fn State.receive_all(edit self, records: [Record], time: Int) -> Text {
 // Closes all that's due, and returns the new reports.
 fn State.sweep(edit self, time: Int) -> List<Report> {
   seen = @report_count
-  while @close_due(second(time), wait) > 0 {}
+  while @close_due(second(time), wait, date) > 0 {}
   @reports.all().after(seen).values()
 }
 
@@ -38,16 +41,16 @@ test "a wait of any length is kept to the microsecond" {
   silence = each(1us, 1500us, 1h)
   var state = State {}
   _ = state.receive_all([at(1, part(1, 1, :time_limit))], 50)
-  expect state.close_due(second(50) + silence - 1us, silence) == 0
-  expect state.close_due(second(50) + silence, silence) == 1
+  expect state.close_due(second(50) + silence - 1us, silence, date) == 0
+  expect state.close_due(second(50) + silence, silence, date) == 1
 }
 
 test "no session is abandoned by a clock that's set back, or if the wait is endless" {
   var state = State {}
   _ = state.receive_all([at(1, part(1, 1, :time_limit))], 1_000)
   expect state.sweep(0).is_empty()
-  expect state.close_due(second(2_000_000_000), Duration.from_seconds(Int.max_value())) == 0
-  expect state.close_due(second(2_000_000_000), none) == 0
+  expect state.close_due(second(2_000_000_000), Duration.from_seconds(Int.max_value()), date) == 0
+  expect state.close_due(second(2_000_000_000), none, date) == 0
 }
 
 test "a session that was heard in the future gets the whole wait again, and no other does" {
@@ -98,7 +101,7 @@ test "a sweep does a limited amount of work, and later ones do the rest" {
     _ = state.receive(record, second(0))
   }
 
-  expect [0, 1, 2].map(_ => state.close_due(second(0), none)) == [sessions_per_sweep, 1, 0]
+  expect [0, 1, 2].map(_ => state.close_due(second(0), none, date)) == [sessions_per_sweep, 1, 0]
 }
 
 test "a sweep stops after a large session, and the next one goes on" {
@@ -108,7 +111,7 @@ test "a sweep stops after a large session, and the next one goes on" {
     0,
   )
   _ = state.receive_all([at(1, part(1, 1, :time_limit), of: SessionId { ..session, number: 8 })], 1)
-  expect [0, 1, 2].map(_ => state.close_due(second(101), wait)) == [1, 1, 0]
+  expect [0, 1, 2].map(_ => state.close_due(second(101), wait, date)) == [1, 1, 0]
 }
 
 test "a settlement uses none of a session's room" {

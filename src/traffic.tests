@@ -4,7 +4,7 @@ import ./wire { Reply }
 fn collect(records: [Record]) -> (List<Reply>, List<Report>) {
   var state = State()
   replies = records.map(record => state.receive(record, Moment.epoch()))
-  while state.close_due(Moment.epoch() + 1h, 1h) > 0 {}
+  while state.close_due(Moment.epoch() + 1h, 1h, Moment.epoch()) > 0 {}
   (replies, state.reports.all().values())
 }
 
