@@ -24,7 +24,7 @@ def wait_for_report(number):
 def follow(after):
     """Goes on from each M until it's N. Returns the reports' numbers, that M and the slowest reply's time."""
     numbers, slowest = [], 0
-    with collector.reader() as ask:
+    with collector.client(collector.READER_PORT) as ask:
         while True:
             asked_at = time.monotonic()
             *lines, end = ask(f"collect {after} nonempty")

@@ -13,7 +13,7 @@ zipfile.ZipFile(Path(__file__).parent / "support/before_nonempty.zip").extractal
 first, second, third, fourth, end = Path("page.txt").read_bytes().splitlines(keepends=True)
 assert end == b"end 4\n"
 
-with collector.running(wait="2s"), collector.reader() as ask:
+with collector.running(wait="2s"), collector.client(collector.READER_PORT) as ask:
     assert ask("collect 0 nonempty") == (second, third, end)
     assert ask("collect 0") == (first, second, third, fourth, end)
     assert ask("collect 5 nonempty") == (b"error no_such_report\n",)

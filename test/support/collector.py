@@ -58,9 +58,9 @@ def first_line(after):
 
 
 @contextlib.contextmanager
-def reader():
+def client(port):
     """Gives a function that sends a request, always on one connection, and returns the reply's lines."""
-    with socket.create_connection(("127.0.0.1", READER_PORT), TIMEOUT) as connection:
+    with socket.create_connection(("127.0.0.1", port), TIMEOUT) as connection:
         incoming = connection.makefile("rb")
         yield lambda request: exchange(connection, incoming, request)
 
