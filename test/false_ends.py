@@ -1,12 +1,14 @@
 #!/usr/bin/env python3
 """Settling away false ends takes about as long as settling claims that aren't ends."""
 import json
+import random
 import time
 
 from support import collector
 from support.collector import frame, DROPPED, TIME_LIMIT
 
 NODE = (1, 1)
+STALL = 2  # The seconds that one slow sync may add to either side.
 
 
 def compare(numbers, length, disputed):
@@ -35,8 +37,16 @@ def compare(numbers, length, disputed):
             assert shown["usage"]["gaps"] == [{"kind": "end", "after": length, "before": None}]
 
     with_ends, without = seconds.values()
-    assert with_ends < 2 * without, f"{with_ends:.1f} s with false ends, and {without:.1f} s without"
+    assert with_ends < 2 * without + STALL, f"{with_ends:.1f} s with false ends, and {without:.1f} s without"
 
 
 with collector.running(wait="1h", has_operators=True):
+    # Wherever the false ends lie in a long session, and in whatever order they're settled.
+    draw = random.Random(1)
+    for trial, arrange in enumerate([list.sort, list.sort, list.reverse, draw.shuffle]):
+        length = draw.randint(20_000, 40_000)
+        disputed = sorted(draw.sample(range(draw.randint(1, length - 1000), length), 1000))
+        arrange(disputed)
+        compare((10 + trial, 20 + trial), length, disputed)
+
     compare((1, 2), 20_000, range(1, 20_001))
