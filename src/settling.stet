@@ -131,12 +131,12 @@ pub fn State.settle(edit self, settlement: Settlement) -> Verdict {
   slot.choose(settlement.choice)
   @slots.put((id, position), slot)
 
-  // The session's other slots are only read if it has just lost its first end.
+  // The session's later slots are only read if it has just lost its first end.
   var first_end = progress.first_end
   if slot.accepted.reason.ends_session() {
     first_end = min(first_end else position, position)
   } else if first_end == position {
-    first_end = @first_end_of(id)
+    first_end = @next_end(id, position)
   }
 
   progress.settle(first_end)
@@ -151,16 +151,42 @@ pub fn State.settle(edit self, settlement: Settlement) -> Verdict {
   :ok
 }
 
-fn State.first_end_of(self, id: SessionId) -> Position? {
-  claim is_first_end(@slots, id, result)
+// Returns the first position after this one that ends the session.
+fn State.next_end(self, id: SessionId, after: Position) -> Position? {
+  claim if result is some(end) { end > after and ends_at(@slots, id, end) }
+  claim every position: Position {
+    if position > after and ends_at(@slots, id, position) {
+      result is some(end) and end <= position
+    }
+  }
 
-  for row in @slots.all().under(id) {
+  later = @slots.all().under(id).after(key_of(id, after))
+
+  // The walk has this session's later slots, and no others.
+  prove every key: (SessionId, Position) {
+    later.rows_left().has(key) == (key.0 == id and key.1 > after and @slots.row(key) is not none)
+  } by {
+    keys_are_in_position_order(id, after, key.1)
+  }
+
+  for row in later {
     invariant every position: Position {
-      if ends_at(@slots, id, position) { _rest.rows_left().has((id, position)) }
+      if position > after and ends_at(@slots, id, position) {
+        _rest.rows_left().has((id, position))
+      }
     }
 
     if row.value().accepted.reason.ends_session() { return row.key().1 }
   }
 
   none
+}
+
+fn key_of(id: SessionId, position: Position) -> store.Prefix<(SessionId, Position)> {
+  (id, position)
+}
+
+proof fn keys_are_in_position_order(id: SessionId, position: Position, other: Position) {
+  claim key_of(id, position).follows((id, other)) == (other < position)
+  claim key_of(id, position).covers((id, other)) == (other == position)
 }
