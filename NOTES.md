@@ -10,7 +10,7 @@
 4. Every missing portion and every overlapping claim is named in the session's report.
 5. A record that was acknowledged is never lost, even in a crash, and it reaches a report even if its session never ends.
 6. A session that's still missing records isn't closed until nothing new has come for the whole wait.
-7. A report never changes once it's published, and a reader that goes on from the last one it saw misses none that it asked for.
+7. A report never changes once it's published, and a reader that goes on from the last one it saw misses none that it asked for. Only restoring a backup undoes that, or any other rule about what was saved.
 8. Only a settlement changes which claim counts. It never loses, alters, renumbers or invents a claim, and changes no other position or session.
 9. A settlement that was answered `ok` survives a crash, and reaches a report unless a later one replaces it first.
 10. A session's added bytes sum to its latest usage, which counts exactly one claim for each position.

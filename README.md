@@ -15,6 +15,8 @@ In a second terminal, play four gateways that hand over, restart, and lose and r
 
 Allow the collector at least 128 MB of memory. It starts with less, but a reader may then be told to try later whenever it comes to a very large report. Even with 128, a connection may be reset if one of the largest reports is published while many others are being read. It's then enough to ask again.
 
+**After you restore the folder from a backup, every reader must start again from `collect 0`, replacing what it had.** Whatever was saved since the backup is gone, including acknowledged records, settlements and reports, and those reports' numbers are used again for others. The collector can't tell that it was restored, so a reader that goes on from its last number may miss reports with no warning.
+
 Data from before there were settlements opens with its overlaps in dispute. The first start reads all of its records to find them, and the earlier program may refuse the data afterward.
 
 ## For gateways
@@ -49,7 +51,7 @@ Records may be sent in any order, without waiting. Each gets one byte in reply, 
 | `?` | The marker is missing. The connection closes |
 
 ## For readers
-A session is closed within about a second of getting the last record that it lacked up to its end, or else of its wait running out. It takes longer if tens of thousands fall due together. Closing it publishes a *report*. Reports are numbered from 1, and never change.
+A session is closed within about a second of getting the last record that it lacked up to its end, or else of its wait running out. It takes longer if tens of thousands fall due together. Closing it publishes a *report*. Reports are numbered from 1, and never change, unless a backup is restored (see above).
 
 Send the line `collect N`, where N is the last report that you have, or 0. The reply is a page of later reports, one on each line, and then `end M`, where M is the N to send next. If M is N, there's nothing new yet. The other replies are `error no_such_report`, and `error bad_request` and `error try_later`, which close the connection. So do five idle minutes.
 
@@ -161,6 +163,7 @@ A session is closed only if it's ready, or has had nothing new for the whole wai
 - Cutting a stream into frames, refusing invalid ones, passing the rest to the store, and the letter for each reply. So are reading a request, passing it to the proved code, writing the reply's words, JSON and `end` line, and the simulator.
 - That acknowledged records and settlements, and published reports, survive crashes, power failures and a full disk, and that gateways, readers and operators can act at the same time (src/main.tests).
 - That older data opens with its overlaps in dispute, and its reports unchanged (test/older_data.py), and that its empty ones can be skipped (test/older_reports.py).
+- That a reader who starts again after a restore gets just the restored data's reports, and the new ones (test/restored.py).
 - The largest sessions, through the built program (test/largest.py). Their reports are up to 22 MB, and twenty readers collect them at once in 128 MB of memory. Operators list, show and settle them in as much (test/largest_disputes.py).
 
 On four cores, the collector took 2 million records from eight simulated gateways in 54 seconds, using 110 MB of memory and 250 MB of disk. That was before it kept an index of disputes, which costs up to a tenth more time. Among as many records, building that index took a second, and a page of `disputes` took at most 3 ms. Skipping 200,000 empty reports took 0.2 seconds, in 800 requests.
