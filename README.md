@@ -15,6 +15,8 @@ In a second terminal, play four gateways that hand over, restart, and lose and r
 
 Allow the collector at least 128 MB of memory. It starts with less, but a reader may then be told to try later whenever it comes to a very large report. Even with 128, a connection may be reset if one of the largest reports is published while many others are being read. It's then enough to ask again.
 
+**Memory also limits the connections.** In 128 MB, each port takes 85 at once, or 128 if there's no port for operators. A gateway over the limit is closed with no reply, and a reader or an operator gets `error try_later` first. For more, allow 1.5 MB for each connection to the busiest port, and a few to spare: 160 MB for 100 gateways, or 256 MB for up to 170. The collector goes by `STET_MEMORY`, as in `STET_MEMORY=160M`, or else by its container's or machine's memory. It takes fewer connections if it's short of file descriptors, or if most come from one public address, and it logs when a port is full.
+
 **After you restore the folder from a backup, every reader must start again from `collect 0`, replacing what it had.** Whatever was saved since the backup is gone, including acknowledged records, settlements and reports, and those reports' numbers are used again for others. The collector can't tell that it was restored, so a reader that goes on from its last number may miss reports with no warning.
 
 Data from before there were settlements opens with its overlaps in dispute. The first start reads all of its records to find them, and the earlier program may refuse the data afterward.
@@ -164,6 +166,7 @@ A session is closed only if it's ready, or has had nothing new for the whole wai
 - That acknowledged records and settlements, and published reports, survive crashes, power failures and a full disk, and that gateways, readers and operators can act at the same time (src/main.tests).
 - That older data opens with its overlaps in dispute, and its reports unchanged (test/older_data.py), and that its empty ones can be skipped (test/older_reports.py).
 - That a reader who starts again after a restore gets just the restored data's reports, and the new ones (test/restored.py).
+- The limit of 85 connections, what a client over it sees, and 100 gateways in 160 MB (test/many_gateways.py).
 - The largest sessions, through the built program (test/largest.py). Their reports are up to 22 MB, and twenty readers collect them at once in 128 MB of memory. Operators list, show and settle them in as much (test/largest_disputes.py).
 
 On four cores, the collector took 2 million records from eight simulated gateways in 54 seconds, using 110 MB of memory and 250 MB of disk. That was before it kept an index of disputes, which costs up to a tenth more time. Among as many records, building that index took a second, and a page of `disputes` took at most 3 ms. Skipping 200,000 empty reports took 0.2 seconds, in 800 requests.

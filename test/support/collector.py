@@ -18,13 +18,13 @@ TIME_LIMIT, VOLUME_LIMIT, HANDOVER, RELEASED, DROPPED = range(1, 6)
 
 
 @contextlib.contextmanager
-def running(wait, has_operators=False):
+def running(wait, has_operators=False, memory=MEMORY):
     """Kills the collector at the end of the block, unless it has already stopped."""
     operators = ["--operators", f"127.0.0.1:{OPERATOR_PORT}"] if has_operators else []
     server = subprocess.Popen(
         [PROGRAM, "serve", "--gateways", f"127.0.0.1:{GATEWAY_PORT}",
          "--readers", f"127.0.0.1:{READER_PORT}", "--wait", wait, *operators],
-        stdout=subprocess.PIPE, env={**os.environ, "STET_MEMORY": MEMORY})
+        stdout=subprocess.PIPE, env={**os.environ, "STET_MEMORY": memory})
     try:
         for _ in range(3 if has_operators else 2):
             assert server.stdout.readline().startswith(b"listening"), "it didn't start"
