@@ -1,7 +1,7 @@
 # Notes
 
 ## Open questions
-- **Should `collect N nonempty` give a report that takes a session's bytes back to 0?** The ticket leaves out every report whose `usage` is 0 up and 0 down. But say that a session was reported with 5,000 bytes, and an operator then chooses a claim of 0. Its next report has `up` 0 and `added_up` -5000, and a reader that was spared it would still bill the 5,000, against rule 10. So that report is given, and it's the only kind with no usage that is.
+- **May a slow disk put off abandoning a session by one more save than it used to?** The ticket asks that with no pause or step, every session close when it did before. But a sweep that has waited its turn behind other saves can't tell whether the collector was paused meanwhile, and rule 13 comes first. So it abandons only what was due when it began to wait. With syncs of two seconds that's up to about two seconds later, and on a healthy disk it doesn't show.
 
 ## Rules that must always hold
 1. A session's bytes are the sum of its distinct accepted parts. Nothing is counted twice, however often it's sent or however many gateways claim it.
@@ -41,3 +41,4 @@
 - Records after one that ends the session are counted. They make it incomplete, and it gets the whole wait.
 - Only the accepted parts decide whether a session is complete. A rival never fills a gap, and only makes one by using up the session's room.
 - A report is empty by its totals alone, so `collect N nonempty` leaves it out even if it has gaps, or rivals that claim bytes.
+- `collect N nonempty` gives a report that takes a session's bytes back to 0, since billing would otherwise keep them. It's the only kind with no usage that's given.

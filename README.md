@@ -13,13 +13,15 @@ In a second terminal, play four gateways that hand over, restart, and lose and r
 
 `--operators ADDRESS` opens the port for operators. `--wait` is how long an unfinished session may be silent before it's closed, and is an hour by default. Everything is saved in the folder `data`, or the one that `--data` names, and nothing is ever removed. There's no sign-in, so listen only where gateways, readers and operators are trusted.
 
+While the collector runs, neither a pause nor a step of the machine's clock shortens a wait. Either may put off abandoning a silent session by up to one more wait, so that gateways can catch up, and whole sessions still close at once. **Across a restart there's only the machine's clock to go by.** If it moves forward while the collector is stopped, that counts as silence, and may cut open sessions short, so set it right before a start. A report's `closed_at` is always by the machine's clock.
+
 Allow the collector at least 128 MB of memory. It starts with less, but a reader may then be told to try later whenever it comes to a very large report. Even with 128, a connection may be reset if one of the largest reports is published while many others are being read. It's then enough to ask again.
 
 **Memory also limits the connections.** In 128 MB, each port takes 85 at once, or 128 if there's no port for operators. A gateway over the limit is closed with no reply, and a reader or an operator gets `error try_later` first. For more, allow 1.5 MB for each connection to the busiest port, and a few to spare: 160 MB for 100 gateways, or 256 MB for up to 170. The collector goes by `STET_MEMORY`, as in `STET_MEMORY=160M`, or else by its container's or machine's memory. It takes fewer connections if it's short of file descriptors, or if most come from one public address, and it logs when a port is full.
 
 **After you restore the folder from a backup, every reader must start again from `collect 0`, replacing what it had.** Whatever was saved since the backup is gone, including acknowledged records, settlements and reports, and those reports' numbers are used again for others. The collector can't tell that it was restored, so a reader that goes on from its last number may miss reports with no warning.
 
-Data from before there were settlements opens with its overlaps in dispute. The first start reads all of its records to find them, and the earlier program may refuse the data afterward.
+Data from before there were settlements opens with its overlaps in dispute. The first start reads all of its records to find them, and the earlier program may refuse the data afterward. A version that timed waits by the machine's clock may also refuse it, once that clock has stepped.
 
 ## For gateways
 A session is identified by the gateway that opened it, that gateway's *boot number* at the time, and the number that it gave the session. A gateway takes a new boot number whenever it starts, so it can reuse session numbers. At a handover, it passes the session's identity and next position to the new gateway.
@@ -53,7 +55,7 @@ Records may be sent in any order, without waiting. Each gets one byte in reply, 
 | `?` | The marker is missing. The connection closes |
 
 ## For readers
-A session is closed within about a second of getting the last record that it lacked up to its end, or else of its wait running out. It takes longer if tens of thousands fall due together. Closing it publishes a *report*. Reports are numbered from 1, and never change, unless a backup is restored (see above).
+A session is closed within about a second of getting the last record that it lacked up to its end, or else of its wait running out. It takes longer if tens of thousands fall due together or the disk is slow, and a pause or a clock step may lengthen a wait. Closing it publishes a *report*. Reports are numbered from 1, and never change, unless a backup is restored (see above).
 
 Send the line `collect N`, where N is the last report that you have, or 0. The reply is a page of later reports, one on each line, and then `end M`, where M is the N to send next. If M is N, there's nothing new yet. The other replies are `error no_such_report`, and `error bad_request` and `error try_later`, which close the connection. So do five idle minutes.
 
@@ -155,13 +157,15 @@ These are proved of data that this version saved from the start (src/validity.st
 These proofs assume that the store works as documented, both in its tables and in saving a change before it says so.
 
 ## What's checked as it runs
-A session is closed only if it's ready, or has had nothing new for the whole wait, by the machine's clock. Finding such sessions isn't proved, so each one is checked as it's closed. It's proved that no report is published for one that fails the check.
+A session is closed only if it's ready, or has had nothing new for the whole wait, by the times that the closer is given. Finding such sessions isn't proved, so each one is checked as it's closed. It's proved that no report is published for one that fails the check. That those times allow for pauses and clock steps is only tested.
 
 ## What's only tested
 - That a session does get closed once it's due, each gap's kind, where portions are divided and what each one says, and that a report's lists are in order and have no repeats. Every reply and report, and its time, is compared with a plain model's in src/model.tests.
 - That `disputes` lists just the positions in dispute, in order and a hundred at a time (src/model.tests and src/main.tests).
 - That a reader of `nonempty` gets each report with bytes once from page to page, whatever other readers ask (src/main.tests), and that its latest report of a session has the latest totals (src/model.tests). Each page comes promptly through 200,000 empty reports (test/many_empty.py).
-- That closing uses the right time and `--wait`, that gateways get up to a minute to reconnect after a start or a failed save, and that neither steady traffic nor a clock that's set back keeps a silent session open (src/main.tests).
+- That closing uses the right time and `--wait`, that gateways get up to a minute to reconnect after a start or a failed save, and that neither steady traffic nor a slow disk keeps a silent session open (src/main.tests).
+- That no pause or clock step cuts short a session whose gateway kept sending, and that recurring ones don't keep a silent one open (src/main.tests). Steps are only simulated, and test/paused.py pauses the built program.
+- That settling away false ends takes about as long as settling other claims (test/false_ends.py).
 - Cutting a stream into frames, refusing invalid ones, passing the rest to the store, and the letter for each reply. So are reading a request, passing it to the proved code, writing the reply's words, JSON and `end` line, and the simulator.
 - That acknowledged records and settlements, and published reports, survive crashes, power failures and a full disk, and that gateways, readers and operators can act at the same time (src/main.tests).
 - That older data opens with its overlaps in dispute, and its reports unchanged (test/older_data.py), and that its empty ones can be skipped (test/older_reports.py).

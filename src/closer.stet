@@ -42,7 +42,8 @@ fn keep_sweeping(wait: Duration, clock: SteadyClock) {
 // While whole sessions keep coming, a sweep may never end. So it reads the clock for each change.
 fn sweep(wait: Duration, clock: SteadyClock) {
   loop {
-    // A session is only abandoned if it was due by this time.
+    // A session is only abandoned if it was due by this time. It can't be the change's own, since
+    // the collector may be paused while the change waits for its turn.
     as_of = pauses.caught_up_to()
     silence = silence_to_abandon(wait, clock, as_of)
     changed = database.change(rules.no_caller(), (state, tx) => {

@@ -28,10 +28,12 @@ pub fn RecentPauses.new(wait: Duration, now: MonotonicTime, date: Moment) -> Rec
   RecentPauses { wait, checked_at: now, checked_date: date }
 }
 
-// Notes any pause since the last check, and returns what `caught_up_to` does.
+// Notes any pause since the last check, and returns the time that gateways have caught up to.
 pub fn RecentPauses.check(edit self, now: MonotonicTime, date: Moment) -> MonotonicTime {
   gap = now - @checked_at
   was_paused = gap >= shortest_pause
+
+  // The collector ran for some unknown part of a long gap, which has to count for something.
   for edit pause in @pauses {
     pause.time_left -= if was_paused { check_interval } else { gap }
   }
