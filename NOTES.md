@@ -1,7 +1,7 @@
 # Notes
 
 ## Open questions
-- **May a slow disk put off abandoning a session by one more save than it used to?** The ticket asks that with no pause or step, every session close when it did before. But a sweep that has waited its turn behind other saves can't tell whether the collector was paused meanwhile, and rule 13 comes first. So it abandons only what was due when it began to wait. With syncs of two seconds that's up to about two seconds later, and on a healthy disk it doesn't show.
+- **May a slow disk put off abandoning a session by one more save than it used to?** The ticket asks that with no pause or step, every session close when it did before. But a sweep that has waited its turn behind other saves can't tell whether the collector was paused meanwhile, and rule 13 comes first. So it abandons only what was due when it began to wait. With syncs of two seconds, that closed sessions up to two seconds later in a trial. On a healthy disk it doesn't show.
 
 ## Rules that must always hold
 1. A session's bytes are the sum of its distinct accepted parts. Nothing is counted twice, however often it's sent or however many gateways claim it.
