@@ -542,6 +542,20 @@ test "gateways get time to catch up after a step forward, since a suspended mach
   })
 }
 
+test "the time to catch up on a step runs from the step, though it's noticed a little later" {
+  with_options(["--wait", "5s"], () => {
+    expect send("a", [lone_record]) == "A"
+    leap = 100_000s
+    for (after, step) in [(1805ms, leap), (1630ms, -1s), (200ms, leap), (200ms, leap)] {
+      wait(after)
+      move_clock(step)
+    }
+
+    wait(6s)
+    expect_abandoned(collect_all())
+  })
+}
+
 test "a step that the collector saw doesn't count as silence after a restart" {
   with_options(["--wait", "5m"], () => {
     expect send("a", [lone_record]) == "A"

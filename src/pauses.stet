@@ -40,10 +40,13 @@ pub fn RecentPauses.check(edit self, now: MonotonicTime, date: Moment) -> Monoto
 
   @pauses.retain(pause => pause.time_left > 0s)
 
-  // The monotonic clock stops while the machine is suspended, so that looks like a step forward.
-  if was_paused or date - @checked_date >= shortest_pause {
-    time_left = min(max(gap, least_time_to_catch_up), @wait)
-    @pauses.push(Pause { began_at: @checked_at, time_left })
+  time_to_catch_up = min(max(gap, least_time_to_catch_up), @wait)
+  if was_paused {
+    @pauses.push(Pause { began_at: @checked_at, time_left: time_to_catch_up })
+  } else if date - @checked_date >= shortest_pause {
+    // The monotonic clock stops while the machine is suspended, so that looks like a step forward.
+    // The collector may have been running again for the whole of this gap.
+    @pauses.push(Pause { began_at: @checked_at, time_left: time_to_catch_up - gap })
   }
 
   @checked_at = now
