@@ -32,10 +32,9 @@ with collector.running(wait="1s"):
     reports = collector.collect_until(lambda got: len(got) >= 3)
 
     # These readers don't all fit in memory at once, so they have to be given turns.
-    with ThreadPoolExecutor(READERS) as pool:
-        for after, report in enumerate(reports):
-            (line,) = set(pool.map(collector.first_line, [after] * READERS))
-            assert json.loads(line) == report
+    for after, report in enumerate(reports):
+        line, end = collector.agreed_reply(collector.READER_PORT, f"collect {after}", READERS)
+        assert json.loads(line) == report and end == b"end %d\n" % (after + 1)
 
 usage = {tuple(report["session"].values()): report["usage"] for report in reports}
 assert len(reports) == 3

@@ -1,7 +1,6 @@
 #!/usr/bin/env python3
 """Operators list the largest page of disputes, and show and settle the largest sessions."""
 import json
-from concurrent.futures import ThreadPoolExecutor
 
 from support import collector
 from support.collector import frame, HANDOVER, RELEASED
@@ -24,10 +23,9 @@ def words(session):
 
 def ask_at_once(request):
     """Returns the JSON lines that every operator got."""
-    with ThreadPoolExecutor(OPERATORS) as pool:
-        replies = set(pool.map(collector.operate, [request] * OPERATORS))
-    assert [reply[-1] for reply in replies] == [b"end\n"], [reply[-1] for reply in replies]
-    return [json.loads(line) for line in replies.pop()[:-1]]
+    *lines, end = collector.agreed_reply(collector.OPERATOR_PORT, request, OPERATORS)
+    assert end == b"end\n", end
+    return [json.loads(line) for line in lines]
 
 
 crowded = [claim(CROWDED, 1 + n // 101, BYTES - n % 101) for n in range(RECORDS)]
@@ -49,8 +47,9 @@ with collector.running(wait="1s", has_operators=True):
 
     # These sessions are full. The last one loses its end, so all of it is searched for another.
     assert ask_at_once(f"disputes {words(PAIRED)} {BIG}")[0]["position"] == BIG
-    for session, choice in [(CROWDED, "1 101 of 101"), (PAIRED, "2 2 of 2"), (HOLED, f"{BIG} 2 of 2")]:
-        assert collector.operate(f"settle {words(session)} {choice}") == (b"ok\n",)
+    with collector.client(collector.OPERATOR_PORT) as ask:
+        for session, choice in [(CROWDED, "1 101 of 101"), (PAIRED, "2 2 of 2"), (HOLED, f"{BIG} 2 of 2")]:
+            assert ask(f"settle {words(session)} {choice}") == (b"ok\n",)
     assert ask_at_once(f"disputes {words(PAIRED)} {BIG}") == []
 
     revised = collector.collect_until(lambda got: len(got) >= 6)[3:]

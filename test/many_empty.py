@@ -14,13 +14,6 @@ PROMPT = 2  # seconds
 NODE = (1, 1)
 
 
-def wait_for_report(number):
-    deadline = time.monotonic() + collector.TIMEOUT
-    while collector.first_line(number) == b"error no_such_report\n":
-        assert time.monotonic() < deadline, "the reports didn't come"
-        time.sleep(0.2)
-
-
 def follow(after):
     """Goes on from each M until it's N. Returns the reports' numbers, that M and the slowest reply's time."""
     numbers, slowest = [], 0
@@ -39,9 +32,9 @@ def follow(after):
 with collector.running(wait="1h"):
     idle = [frame((*NODE, n), 1, NODE, 0, 0, RELEASED) for n in range(SESSIONS)]
     assert collector.send(idle) == "A" * SESSIONS
-    wait_for_report(SESSIONS)
+    collector.collect_until(lambda got: len(got) >= SESSIONS)
     assert collector.send([frame((*NODE, SESSIONS), 1, NODE, 1, 0, RELEASED)]) == "A"
-    wait_for_report(SESSIONS + 1)
+    collector.collect_until(lambda got: len(got) >= 1, after=SESSIONS)
 
     numbers, last, slowest = follow(0)
     assert (numbers, last) == ([SESSIONS + 1], SESSIONS + 1)
@@ -52,7 +45,7 @@ with collector.running(wait="1h"):
     assert collector.send(holed) == "A" * RECORDS
 
 with collector.running(wait="1s"):
-    wait_for_report(SESSIONS + 2)
+    collector.collect_until(lambda got: len(got) >= 1, after=SESSIONS + 1)
     with ThreadPoolExecutor(READERS) as pool:
         for numbers, last, _ in pool.map(follow, [SESSIONS] * READERS):
             assert (numbers, last) == ([SESSIONS + 1], SESSIONS + 2)

@@ -1,7 +1,6 @@
 #!/usr/bin/env python3
 """The limits on connections are those that README.md gives, and its advice serves 100 gateways."""
 import contextlib
-import socket
 import subprocess
 
 from support import collector
@@ -17,7 +16,7 @@ with collector.running(wait="1h", has_operators=True), contextlib.ExitStack() as
         (collector.OPERATOR_PORT, b"disputes\n", b"end\n", b"error try_later\n"),
     ]:
         for count in range(LIMIT + 1):
-            connection = connections.enter_context(socket.create_connection(("127.0.0.1", port), collector.TIMEOUT))
+            connection = connections.enter_context(collector.connect(port))
             connection.sendall(request)
             received = connection.makefile("rb").read(len(reply) if count < LIMIT else None)
             assert received == (reply if count < LIMIT else refusal), (port, count, received)

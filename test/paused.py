@@ -1,7 +1,6 @@
 #!/usr/bin/env python3
 """The collector is paused by SIGSTOP for longer than its wait, while a gateway keeps sending."""
 import signal
-import socket
 import time
 from concurrent.futures import ThreadPoolExecutor
 
@@ -20,7 +19,7 @@ def sleep_until(offset):
 
 def keep_sending():
     """Sends a round each second, whether or not it's answered, and returns the replies."""
-    with socket.create_connection(("127.0.0.1", collector.GATEWAY_PORT), collector.TIMEOUT) as connection:
+    with collector.connect(collector.GATEWAY_PORT) as connection:
         for position in range(1, ROUNDS + 1):
             sleep_until(position - 1)
             reason = RELEASED if position == ROUNDS else TIME_LIMIT

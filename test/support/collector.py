@@ -6,6 +6,7 @@ import socket
 import struct
 import subprocess
 import time
+from concurrent.futures import ThreadPoolExecutor
 
 PROGRAM = os.environ["PROGRAM"]
 GATEWAY_PORT = int(os.environ["PORT"])
@@ -34,6 +35,10 @@ def running(wait, has_operators=False, memory=MEMORY):
         server.wait()
 
 
+def connect(port):
+    return socket.create_connection(("127.0.0.1", port), TIMEOUT)
+
+
 def frame(session, position, node, up, down, reason, next_gateway=0):
     return struct.pack(">H6IQQBI", 0xD501, *session, position, *node, up, down, reason, next_gateway)
 
@@ -41,7 +46,7 @@ def frame(session, position, node, up, down, reason, next_gateway=0):
 def send(frames):
     """Returns the replies."""
     replies = []
-    with socket.create_connection(("127.0.0.1", GATEWAY_PORT), TIMEOUT) as connection:
+    with connect(GATEWAY_PORT) as connection:
         incoming = connection.makefile("rb")
         for start in range(0, len(frames), 5000):
             batch = frames[start:start + 5000]
@@ -50,48 +55,42 @@ def send(frames):
     return "".join(replies)
 
 
-def first_line(after):
-    """Returns the first line of the reply to `collect`."""
-    with socket.create_connection(("127.0.0.1", READER_PORT), TIMEOUT) as connection:
-        connection.sendall(b"collect %d\n" % after)
-        return connection.makefile("rb").readline()
-
-
 @contextlib.contextmanager
 def client(port):
-    """Gives a function that sends a request, always on one connection, and returns the reply's lines."""
-    with socket.create_connection(("127.0.0.1", port), TIMEOUT) as connection:
-        incoming = connection.makefile("rb")
-        yield lambda request: exchange(connection, incoming, request)
+    """Connects as a reader or an operator. Gives a function that sends a request and returns the reply's lines."""
+    with connect(port) as connection, connection.makefile("rb") as incoming:
+        def ask(request):
+            connection.sendall(f"{request}\n".encode())
+            lines = [incoming.readline()]
+            while lines[-1].startswith(b"{"):
+                lines.append(incoming.readline())
+            return tuple(lines)
+
+        yield ask
 
 
-def exchange(connection, incoming, request):
-    connection.sendall(f"{request}\n".encode())
-    lines = [incoming.readline()]
-    while lines[-1].startswith(b"{"):
-        lines.append(incoming.readline())
-    return tuple(lines)
+def agreed_reply(port, request, clients):
+    """Has this many clients ask at once, and returns the reply, which has to be the same for all."""
+    def ask_alone(_):
+        with client(port) as ask:
+            return ask(request)
+
+    with ThreadPoolExecutor(clients) as pool:
+        replies = set(pool.map(ask_alone, range(clients)))
+    assert len(replies) == 1, [reply[-1] for reply in replies]
+    return replies.pop()
 
 
-def operate(request):
-    """Returns the lines of the reply to an operator's request."""
-    with socket.create_connection(("127.0.0.1", OPERATOR_PORT), TIMEOUT) as connection:
-        return exchange(connection, connection.makefile("rb"), request)
-
-
-def collect_until(is_done):
-    """Returns all the reports, once is_done is true of them."""
+def collect_until(is_done, after=0):
+    """Returns all the reports after that number, once is_done is true of them."""
     reports = []
     deadline = time.monotonic() + TIMEOUT
-    with socket.create_connection(("127.0.0.1", READER_PORT), TIMEOUT) as connection:
-        incoming = connection.makefile("rb")
+    with client(READER_PORT) as ask:
         while True:
-            seen = len(reports)
-            connection.sendall(b"collect %d\n" % seen)
-            while (line := incoming.readline()).startswith(b"{"):
-                reports.append(json.loads(line))
-            assert line == b"end %d\n" % len(reports), line
-            if len(reports) == seen:
+            *lines, end = ask(f"collect {after + len(reports)}")
+            reports += map(json.loads, lines)
+            assert end == b"end %d\n" % (after + len(reports)), end
+            if not lines:
                 if is_done(reports):
                     return reports
                 assert time.monotonic() < deadline, "the reports didn't come"
