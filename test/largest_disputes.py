@@ -4,17 +4,14 @@ import json
 
 from support import collector
 from support.collector import frame, HANDOVER, RELEASED
+from support.limits import MAX_BYTES, MAX_NODE, MAX_NUMBER, MAX_RECORDS
 
-RECORDS = 100_000
 OPERATORS = 6
-BYTES = 10**13
-BIG = 2**32 - 1
-NODE = (BIG, BIG)
-CROWDED, PAIRED, HOLED = [(*NODE, number) for number in range(3)]
+CROWDED, PAIRED, HOLED = [(*MAX_NODE, number) for number in range(3)]
 
 
-def claim(session, position, up=BYTES):
-    return frame(session, position, NODE, up, BYTES, HANDOVER, BIG)
+def claim(session, position, up=MAX_BYTES):
+    return frame(session, position, MAX_NODE, up, MAX_BYTES, HANDOVER, MAX_NUMBER)
 
 
 def words(session):
@@ -28,9 +25,10 @@ def ask_at_once(request):
     return [json.loads(line) for line in lines]
 
 
-crowded = [claim(CROWDED, 1 + n // 101, BYTES - n % 101) for n in range(RECORDS)]
-paired = [claim(PAIRED, 2 + n // 2 * 2, BYTES - n % 2) for n in range(RECORDS)]
-holed = [frame(HOLED, BIG, NODE, 0, 0, RELEASED)] + [claim(HOLED, BIG - 2 * n) for n in range(RECORDS - 1)]
+crowded = [claim(CROWDED, 1 + n // 101, MAX_BYTES - n % 101) for n in range(MAX_RECORDS)]
+paired = [claim(PAIRED, 2 + n // 2 * 2, MAX_BYTES - n % 2) for n in range(MAX_RECORDS)]
+holed = [frame(HOLED, MAX_NUMBER, MAX_NODE, 0, 0, RELEASED)]
+holed += [claim(HOLED, MAX_NUMBER - 2 * n) for n in range(MAX_RECORDS - 1)]
 
 with collector.running(wait="1h"):
     for records in [crowded, paired, holed]:
@@ -46,11 +44,11 @@ with collector.running(wait="1s", has_operators=True):
     assert [(it["position"], len(it["claims"])) for it in page] == [(n, 101) for n in range(1, 101)]
 
     # These sessions are full. The last one loses its end, so all of it is searched for another.
-    assert ask_at_once(f"disputes {words(PAIRED)} {BIG}")[0]["position"] == BIG
+    assert ask_at_once(f"disputes {words(PAIRED)} {MAX_NUMBER}")[0]["position"] == MAX_NUMBER
     with collector.client(collector.OPERATOR_PORT) as ask:
-        for session, choice in [(CROWDED, "1 101 of 101"), (PAIRED, "2 2 of 2"), (HOLED, f"{BIG} 2 of 2")]:
+        for session, choice in [(CROWDED, "1 101 of 101"), (PAIRED, "2 2 of 2"), (HOLED, f"{MAX_NUMBER} 2 of 2")]:
             assert ask(f"settle {words(session)} {choice}") == (b"ok\n",)
-    assert ask_at_once(f"disputes {words(PAIRED)} {BIG}") == []
+    assert ask_at_once(f"disputes {words(PAIRED)} {MAX_NUMBER}") == []
 
     revised = collector.collect_until(lambda got: len(got) >= 6)[3:]
-    assert sorted((it["session"]["number"], it["added_up"]) for it in revised) == [(0, -100), (1, -1), (2, BYTES)]
+    assert sorted((it["session"]["number"], it["added_up"]) for it in revised) == [(0, -100), (1, -1), (2, MAX_BYTES)]

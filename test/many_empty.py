@@ -6,9 +6,9 @@ from concurrent.futures import ThreadPoolExecutor
 
 from support import collector
 from support.collector import frame, RELEASED, TIME_LIMIT
+from support.limits import MAX_RECORDS
 
 SESSIONS = 200_000
-RECORDS = 100_000
 READERS = 20
 PROMPT = 2  # seconds
 NODE = (1, 1)
@@ -41,8 +41,8 @@ with collector.running(wait="1h"):
     assert slowest < PROMPT, slowest
 
     # Each of these makes a portion and a gap.
-    holed = [frame((*NODE, SESSIONS + 1), 2 * n + 2, NODE, 0, 0, TIME_LIMIT) for n in range(RECORDS)]
-    assert collector.send(holed) == "A" * RECORDS
+    holed = [frame((*NODE, SESSIONS + 1), 2 * n + 2, NODE, 0, 0, TIME_LIMIT) for n in range(MAX_RECORDS)]
+    assert collector.send(holed) == "A" * MAX_RECORDS
 
 with collector.running(wait="1s"):
     collector.collect_until(lambda got: len(got) >= 1, after=SESSIONS + 1)
