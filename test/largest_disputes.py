@@ -1,9 +1,10 @@
 #!/usr/bin/env python3
 """Operators list the largest page of disputes, and show and settle the largest sessions."""
 import json
+import time
 
 from support import collector
-from support.collector import frame, HANDOVER, RELEASED
+from support.collector import frame, DROPPED, HANDOVER, RELEASED, TIME_LIMIT
 from support.limits import MAX_BYTES, MAX_NODE, MAX_NUMBER, MAX_RECORDS
 
 OPERATORS = 6
@@ -43,7 +44,7 @@ with collector.running(wait="1s", has_operators=True):
     page = ask_at_once("disputes")
     assert [(it["position"], len(it["claims"])) for it in page] == [(n, 101) for n in range(1, 101)]
 
-    # These sessions are full. The last one loses its end, so all of it is searched for another.
+    # These sessions are full. The last one loses its end, and has no other.
     assert ask_at_once(f"disputes {words(PAIRED)} {MAX_NUMBER}")[0]["position"] == MAX_NUMBER
     with collector.client(collector.OPERATOR_PORT) as ask:
         for session, choice in [(CROWDED, "1 101 of 101"), (PAIRED, "2 2 of 2"), (HOLED, f"{MAX_NUMBER} 2 of 2")]:
@@ -52,3 +53,22 @@ with collector.running(wait="1s", has_operators=True):
 
     revised = collector.collect_until(lambda got: len(got) >= 6)[3:]
     assert sorted((it["session"]["number"], it["added_up"]) for it in revised) == [(0, -100), (1, -1), (2, MAX_BYTES)]
+
+# This full session loses a false end at its first position, so all of it is searched for the true one.
+with collector.running(has_operators=True, data="false_end"):
+    def record(position, up, reason):
+        return frame((1, 1, 1), position, (1, 1), up, 0, reason)
+
+    middle = [record(n, 10, TIME_LIMIT) for n in range(2, 99_999)]
+    assert collector.send(middle + [record(99_999, 10, RELEASED), record(1, 10, DROPPED)]) == "A" * 99_999
+    assert collector.send([record(1, 11, TIME_LIMIT), record(1, 12, TIME_LIMIT)]) == "OQ"
+    time.sleep(3)
+    with collector.client(collector.READER_PORT) as ask:
+        assert ask("collect 0") == (b"end 0\n",)
+    with collector.client(collector.OPERATOR_PORT) as ask:
+        assert ask("settle 1 1 1 1 2 of 2") == (b"ok\n",)
+
+    (report,) = collector.collect_until(lambda got: len(got) >= 1)
+    assert (report["report"], report["revision"], report["added_up"]) == (1, 1, 999_991)
+    usage = report["usage"]
+    assert usage["is_complete"] and len(usage["portions"]) == 1 and usage["up"] == 999_991

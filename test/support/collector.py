@@ -12,22 +12,28 @@ PROGRAM = os.environ["PROGRAM"]
 GATEWAY_PORT = int(os.environ["PORT"])
 READER_PORT = GATEWAY_PORT + 1
 OPERATOR_PORT = GATEWAY_PORT + 2
+PORTS = (GATEWAY_PORT, READER_PORT, OPERATOR_PORT)
 TIMEOUT = 120
 MEMORY = "128M"  # The least that README.md asks for.
 
 TIME_LIMIT, VOLUME_LIMIT, HANDOVER, RELEASED, DROPPED = range(1, 6)
 
 
+def serve_command(ports, wait=None, data=None):
+    """The ports are for gateways, for readers and, if there's a third, for operators."""
+    addresses = [f"127.0.0.1:{port}" for port in ports]
+    options = dict(zip(["--gateways", "--readers", "--operators"], addresses)) | {"--wait": wait, "--data": data}
+    return [PROGRAM, "serve", *(word for name, value in options.items() if value for word in (name, value))]
+
+
 @contextlib.contextmanager
-def running(wait, has_operators=False, memory=MEMORY):
+def running(wait=None, has_operators=False, memory=MEMORY, data=None):
     """Kills the collector at the end of the block, unless it has already stopped."""
-    operators = ["--operators", f"127.0.0.1:{OPERATOR_PORT}"] if has_operators else []
+    ports = PORTS if has_operators else PORTS[:2]
     server = subprocess.Popen(
-        [PROGRAM, "serve", "--gateways", f"127.0.0.1:{GATEWAY_PORT}",
-         "--readers", f"127.0.0.1:{READER_PORT}", "--wait", wait, *operators],
-        stdout=subprocess.PIPE, env={**os.environ, "STET_MEMORY": memory})
+        serve_command(ports, wait, data), stdout=subprocess.PIPE, env={**os.environ, "STET_MEMORY": memory})
     try:
-        for _ in range(3 if has_operators else 2):
+        for _ in ports:
             assert server.stdout.readline().startswith(b"listening"), "it didn't start"
         yield server
     finally:
