@@ -105,7 +105,7 @@ fn simulate_gateways(options: Simulate) {
 
 // The exit code is 2 for a bad option, 3 if the data is in use, 4 if it's damaged, and 1 for any
 // other failure.
-fn main() {
+pub fn main() {
   match cli.read<Command>("stitcher") {
     :serve(options) => serve(options)
     :simulate(options) => simulate_gateways(options)

@@ -7,47 +7,15 @@ import server/scenarios {
 }
 import ./record { ByteCount, Part, Position, Reason, Record, SessionId }
 import ./samples { at, part, session, summary }
+import ./scenes/helpers {
+  ask, collect_all, expect_abandoned, keep_sending, LinePort, lone_record, pause, send, send_bytes,
+  sleep_until, summaries, with_operators, with_options, with_server,
+}
 import ./state { Dispute, Preview, Report }
 import ./stitch { Gap, Piece }
 import ./wire
 
 with scenarios
-
-fn with_options(options: [Str], scenario: fn()) {
-  command: List<Str> = ["serve", "--gateways", "127.0.0.1:8090", "--readers", "127.0.0.1:9000"]
-  scenarios.run(main, settings: command + options, scenario)
-}
-
-fn with_server(scenario: fn()) { with_options(["--wait", "10s"], scenario) }
-
-// Sends bytes on the named connection, which stays open, and returns what arrives within a second.
-fn send_bytes(connection: Str, bytes: [u8]) -> Text {
-  write_bytes(connection, bytes, 1s).bytes().utf8_lossy()
-}
-
-fn send(connection: Str, records: [Record]) -> Text {
-  send_bytes(connection, records.flat_map(record => wire.encode(record)))
-}
-
-// Sends a reader's request on a new connection.
-fn ask(request: Str, reader: Str = "reader") -> Text {
-  connect_to(reader, 9000)
-  reply = send_bytes(reader, request)
-  close(reader)
-  reply
-}
-
-// Collects every page, as a reader would.
-fn collect_all(reader: Str = "reader") -> List<Report> {
-  var reports = List<Report>()
-  loop {
-    page = ask("collect {reports.size}\n", reader)
-    lines = page.lines()
-    for line in lines[..lines.size - 1] { reports.push(json.decode<Report>(line)) }
-    expect lines.last() == "end {reports.size}"
-    if lines.size == 1 { return reports }
-  }
-}
 
 // ## Gateways
 
@@ -163,10 +131,10 @@ test "a reader gets a whole session, with its gaps and overlaps" {
     expect send("a", [at(1, part(1, 5, :handover(2))), at(3, part(1, 9, :time_limit))]) == "AA"
     expect send("b", [at(3, part(2, 7, :released))]) == "O"
     wait(8s)
-    expect ask("collect 0\n") == "end 0\n"
+    expect ask(:readers, "collect 0") == "end 0\n"
 
     wait(3s)
-    reply = ask("collect 0\n")
+    reply = ask(:readers, "collect 0")
     closed_at = json.decode<Report>(reply.cut('\n').0).closed_at
     expect reply
       == [
@@ -181,7 +149,7 @@ test "a reader gets a whole session, with its gaps and overlaps" {
         `"rivals":[{"from":{"gateway":2,"boot":1},"up":7,"down":70,"reason":"released"}]}]}}`,
         "\nend 1\n",
       ].join("")
-    expect ask("collect 1\n") == "end 1\n"
+    expect ask(:readers, "collect 1") == "end 1\n"
   })
 }
 
@@ -190,7 +158,7 @@ test "each reader gets every report, a page at a time, and the same ones after a
     sessions = List.filled_by(300, i => SessionId { ..session, number: u32(i) })
     expect send("a", sessions.map(id => at(1, part(1, 5, :released), of: id))) == "A".repeat(300)
     wait(2s)
-    expect not ask("collect 0\n").ends_with("end 300\n")
+    expect not ask(:readers, "collect 0").ends_with("end 300\n")
     (first, second) = tasks.all(() => collect_all("billing"), () => collect_all("audit"))
     expect first == second and first.map(report => report.session).sorted() == sessions
 
@@ -202,7 +170,7 @@ test "each reader gets every report, a page at a time, and the same ones after a
 
 test "a bad request is refused" {
   with_server(() => {
-    expect ask("collect 1\ncollect 0\n") == "error no_such_report\nend 0\n"
+    expect ask(:readers, "collect 1\ncollect 0") == "error no_such_report\nend 0\n"
     for line in [
       "",
       "collect",
@@ -224,7 +192,7 @@ test "a bad request is refused" {
       "collect " + "9".repeat(30),
       "x".repeat(99),
     ] {
-      expect ask("{line}\ncollect 0\n") == "error bad_request\n"
+      expect ask(:readers, "{line}\ncollect 0") == "error bad_request\n"
     }
   })
 }
@@ -271,7 +239,7 @@ test "a silent session is abandoned even if whole ones have kept coming ever sin
         expect write_bytes("gateway-{gateway}", frame, 5s).bytes() == "A"
       }
 
-      ask("collect 0\n", "reader-{gateway}")
+      ask(:readers, "collect 0", "reader-{gateway}")
     })
 
     expect pages.all(page => page.contains(`"is_complete":false`))
@@ -329,48 +297,6 @@ test "however the clock is moved, each acknowledged byte is soon reported" {
 }
 
 // ## Pauses and steps of the clock
-
-// Sleeps until this long after `began`, by time that really passes.
-fn sleep_until(began: MonotonicTime, offset: Duration) {
-  _ = tasks.sleep(began + offset - Clock.monotonic())
-}
-
-// Plays a gateway that sends a round of records at each interval, whether or not it's answered. A
-// round has 10 bytes for each of its sessions, and the last one ends them.
-fn keep_sending(gateway: u32, sessions: Int, rounds: Int, interval: Duration) {
-  (name, began) = ("gateway-{gateway}", Clock.monotonic())
-  var replies = List<u8>()
-  for round in 0..rounds {
-    sleep_until(began, interval * round)
-    sent = part(gateway, 10, if round == rounds - 1 { :released } else { :time_limit })
-    frames = List.filled_by(sessions, number => {
-      wire.encode(at(round + 1, sent, of: SessionId { gateway, boot: 1, number: u32(number) }))
-    })
-
-    replies.extend(write_bytes(name, frames.join([]), 100ms).bytes())
-  }
-
-  owed = sessions * rounds - replies.size
-  if owed > 0 {
-    replies.extend(write_bytes_until(name, [], 2h, reply => reply.bytes().size == owed).bytes())
-  }
-
-  expect replies == "A".repeat(sessions * rounds).bytes
-}
-
-// Pauses the collector, and returns as it resumes.
-fn pause(time: Duration) {
-  main_host().pause(time)
-  wait(time)
-}
-
-// The only record of a session that goes silent.
-const lone_record = at(1, part(1, 5, :time_limit))
-
-fn expect_abandoned(reports: [Report]) {
-  expect reports.map(summary) == ["revision 1 incomplete 5 +5"]
-  expect reports[0].usage.gaps == [Gap { kind: :end, after: 1, before: none }]
-}
 
 test "a pause that's longer than the wait abandons only the session that was silent" {
   with_options(["--wait", "5s"], () => {
@@ -486,7 +412,7 @@ test "a clock that steps forward cuts no session short, and gives its report the
     wait(3s)
     move_clock(1h)
     wait(began + 59m - Clock.monotonic())
-    expect ask("collect 0\n") == "end 0\n"
+    expect ask(:readers, "collect 0") == "end 0\n"
 
     sent_at = Moment.from_ms(checkpoint().at)
     expect send("a", [at(2, part(1, 7, :released))]) == "A"
@@ -506,7 +432,7 @@ test "a clock that goes back and is put right leaves a session its whole wait" {
     wait(3s)
     move_clock(2h)
     wait(began + 59m - Clock.monotonic())
-    expect ask("collect 0\n") == "end 0\n"
+    expect ask(:readers, "collect 0") == "end 0\n"
     wait(3m)
     expect_abandoned(collect_all())
   })
@@ -777,13 +703,16 @@ test "whatever fails, a report that a reader has seen keeps its number and its w
 
     // A reader keeps asking while the first session is closed and the second arrives.
     (_, pages) = simulate(
-      () => tasks.all(() => send("b", [second]), () => List.filled_by(12, _ => ask("collect 0\n")))
+      () => tasks.all(
+        () => send("b", [second]),
+        () => List.filled_by(12, _ => ask(:readers, "collect 0")),
+      )
     )
 
     expect send("retry", [second]) is "A" | "D"
     wait(2s)
     expect collect_all().map(report => report.session) == [first.session, second.session]
-    published = ask("collect 0\n")
+    published = ask(:readers, "collect 0")
     for page in pages {
       if page.starts_with("\{") { expect published.starts_with(page.cut_text("\nend").0) }
     }
@@ -792,26 +721,12 @@ test "whatever fails, a report that a reader has seen keeps its number and its w
 
 // ## Operators
 
-fn with_operators(silence: Str, scenario: fn()) {
-  with_options(["--operators", "127.0.0.1:9001", "--wait", silence], scenario)
-}
-
-// Sends an operator's request on a new connection.
-fn operate(request: Str, operator: Str = "operator") -> Text {
-  connect_to(operator, 9001)
-  reply = send_bytes(operator, "{request}\n")
-  close(operator)
-  reply
-}
-
 fn list_disputes(request: Str = "disputes") -> List<Dispute> {
-  page = operate(request)
+  page = ask(:operators, request)
   lines = page.lines()
   expect lines.last() == "end"
   lines[..lines.size - 1].map(line => json.decode<Dispute>(line))
 }
-
-fn summaries() -> List<Text> { collect_all().map(summary) }
 
 // The old gateway's stale record for position 2 comes before the new gateway's true one.
 const stale = part(1, 0, :dropped)
@@ -835,7 +750,7 @@ fn with_underbilled_session(scenario: fn()) {
 
 test "a settlement puts a session right, and a new rival calls for another" {
   with_underbilled_session(() => {
-    expect operate("disputes")
+    expect ask(:operators, "disputes")
       == [
         `{"session":{"gateway":1,"boot":1,"number":7},"position":2,"counted":1,"claims":[`,
         `{"from":{"gateway":1,"boot":1},"up":0,"down":0,"reason":"dropped"},`,
@@ -843,16 +758,16 @@ test "a settlement puts a session right, and a new rival calls for another" {
         "\nend\n",
       ].join("")
 
-    expect operate("settle 1 1 7 2 2 of 2") == "ok\n"
+    expect ask(:operators, "settle 1 1 7 2 2 of 2") == "ok\n"
     wait(1s)
     second = collect_all()[1]
     expect summary(second) == "revision 2 complete 5030 +5000" and second.added_down == 50_000
     expect second.usage.overlaps
       == [Piece { position: 2, accepted: genuine, rivals: [stale], is_settled: true }]
-    expect ask("collect 1\n").contains(`"reason":"dropped"}],"settled":true}]}}`)
-    expect operate("disputes") == "end\n"
+    expect ask(:readers, "collect 1").contains(`"reason":"dropped"}],"settled":true}]}}`)
+    expect ask(:operators, "disputes") == "end\n"
 
-    expect operate("settle 1 1 7 2 2 of 2") == "ok\n"
+    expect ask(:operators, "settle 1 1 7 2 2 of 2") == "ok\n"
     expect send("a", underbilled) == "DODD"
     wait(5s)
     expect collect_all().size == 2
@@ -861,12 +776,12 @@ test "a settlement puts a session right, and a new rival calls for another" {
     expect list_disputes()
         .map(it => (it.position, it.counted, it.claims.map(claimed => claimed.up)))
       == [(2, 2, [0, 5000, 4000])]
-    expect operate("settle 1 1 7 2 2 of 2") == "error changed\n"
+    expect ask(:operators, "settle 1 1 7 2 2 of 2") == "error changed\n"
     wait(3s)
     expect summaries()[2..] == ["revision 3 complete 5030 +0"]
-    expect not ask("collect 2\n").contains("settled")
+    expect not ask(:readers, "collect 2").contains("settled")
 
-    expect operate("settle 1 1 7 2 3 of 3") == "ok\n"
+    expect ask(:operators, "settle 1 1 7 2 3 of 3") == "ok\n"
     wait(1s)
     fourth = collect_all()[3]
     expect summary(fourth) == "revision 4 complete 4030 -1000" and fourth.added_down == -10_000
@@ -884,10 +799,10 @@ test "a session whose end is settled away is open until it has another" {
     ]
     expect send("a", records) == "AOA"
     wait(1s)
-    expect operate("settle 1 1 8 2 2 of 2") == "ok\n"
+    expect ask(:operators, "settle 1 1 8 2 2 of 2") == "ok\n"
     wait(2m)
     expect summaries() == ["revision 1 complete 1 +1"]
-    expect operate("show 1 1 8")
+    expect ask(:operators, "show 1 1 8")
       == [
         `{"session":{"gateway":1,"boot":1,"number":8},"is_open":true,"revision":1,`,
         `"usage":{"is_complete":false,"up":8,"down":80,"portions":[`,
@@ -912,10 +827,10 @@ test "confirming an abandoned session's claim brings a report, with no second wa
     wait(58m)  // So long a wait moves the time in jumps, which the collector takes for pauses.
     wait(2m + 1s)
     expect summaries() == ["revision 1 incomplete 5 +5"]
-    expect operate("settle 1 1 9 1 1 of 2") == "ok\n"
+    expect ask(:operators, "settle 1 1 9 1 1 of 2") == "ok\n"
     wait(1s)
     expect summaries()[1..] == ["revision 2 incomplete 5 +0"]
-    expect ask("collect 1\n").contains(`"settled":true`)
+    expect ask(:readers, "collect 1").contains(`"settled":true`)
   })
 }
 
@@ -965,11 +880,11 @@ test "a session is shown as it will be reported, and looking neither delays nor 
   with_operators("10s", () => {
     expect send("a", underbilled) == "AAOA"
     wait(8s)
-    open = json.decode<Preview>(operate("show 1 1 7\ndisputes").cut('\n').0)
+    open = json.decode<Preview>(ask(:operators, "show 1 1 7\ndisputes").cut('\n').0)
     expect open.is_open and open.revision == 0
 
     wait(3s)
-    closed = json.decode<Preview>(operate("show 1 1 7\ndisputes").cut('\n').0)
+    closed = json.decode<Preview>(ask(:operators, "show 1 1 7\ndisputes").cut('\n').0)
     expect closed == Preview { ..open, is_open: false, revision: 1 }
     wait(15s)
     expect collect_all().map(report => report.usage) == [open.usage]
@@ -979,7 +894,7 @@ test "a session is shown as it will be reported, and looking neither delays nor 
 test "a refused request changes nothing, and leaves an operator's connection open" {
   with_underbilled_session(() => {
     most = "4294967295"
-    connect_to("operator", 9001)
+    connect_to("operator", LinePort.operators.number)
     for (request, error) in [
       ("show 1 2 7", "no_such_session"),
       ("settle 1 2 7 2 2 of 2", "no_such_session"),
@@ -1023,25 +938,25 @@ test "a bad line ends an operator's connection, and no other port takes a settle
       "{settlement} 2",
       "x".repeat(200),
     ] {
-      expect operate("{line}\n{settlement}") == "error bad_request\n"
+      expect ask(:operators, "{line}\n{settlement}") == "error bad_request\n"
     }
 
-    expect ask("{settlement}\n") == "error bad_request\n"
+    expect ask(:readers, "{settlement}") == "error bad_request\n"
     expect send_bytes("b", "{settlement}\n") == "?"
     expect send("a", underbilled) == "DDOD"
   })
 }
 
 test "there's no port for operators unless it's asked for" {
-  with_server(() => { expect operate("settle 1 1 7 2 2 of 2") == "" })
+  with_server(() => { expect ask(:operators, "settle 1 1 7 2 2 of 2") == "" })
 }
 
 test "a settlement that can't be saved isn't acknowledged" {
   with_underbilled_session(() => {
     set_disk_fault(:full)
-    expect operate("settle 1 1 7 2 2 of 2\nsettle 1 1 7 1 1 of 1") == "error try_later\n"
+    expect ask(:operators, "settle 1 1 7 2 2 of 2\nsettle 1 1 7 1 1 of 1") == "error try_later\n"
     set_disk_fault(:ok)
-    expect operate("settle 1 1 7 2 2 of 2") == "ok\n"
+    expect ask(:operators, "settle 1 1 7 2 2 of 2") == "ok\n"
   })
 }
 
@@ -1049,12 +964,12 @@ test "whatever fails, a settlement that got `ok` is kept, and is reported once" 
   with_underbilled_session(() => {
     // One of the two is a repeat, which mustn't be acknowledged before the other is on disk.
     replies = simulate(() => {
-      tasks.map_index(2, i => operate("settle 1 1 7 2 2 of 2", "operator-{i}"))
+      tasks.map_index(2, i => ask(:operators, "settle 1 1 7 2 2 of 2", "operator-{i}"))
     })
 
     power_loss()
     start([])
-    if not replies.has("ok\n") { expect operate("settle 1 1 7 2 2 of 2") == "ok\n" }
+    if not replies.has("ok\n") { expect ask(:operators, "settle 1 1 7 2 2 of 2") == "ok\n" }
     wait(5s)
     expect summaries()[1..] == ["revision 2 complete 5030 +5000"]
   })
@@ -1065,8 +980,8 @@ test "when two operators and a new rival race, the claim that counts is one that
     (second, third, rival) = simulate(
       only: [],
       () => tasks.all(
-        () => operate("settle 1 1 7 2 2 of 2", "ann"),
-        () => operate("settle 1 1 7 2 3 of 3", "bo"),
+        () => ask(:operators, "settle 1 1 7 2 2 of 2", "ann"),
+        () => ask(:operators, "settle 1 1 7 2 3 of 3", "bo"),
         () => send("b", [at(2, part(2, 4000, :time_limit))]),
       ),
     )
@@ -1089,7 +1004,7 @@ fn used(number: u32, position: Position, up: ByteCount, down: ByteCount, reason:
 }
 
 // The line that plain `collect` gives for a report.
-fn line_of(number: Int) -> Text { ask("collect {number - 1}\n").cut('\n').0 + "\n" }
+fn line_of(number: Int) -> Text { ask(:readers, "collect {number - 1}").cut('\n').0 + "\n" }
 
 // Reports 1 and 4 are empty, and 2 and 3 aren't.
 fn with_four_reports(scenario: fn()) {
@@ -1111,16 +1026,16 @@ fn with_four_reports(scenario: fn()) {
 
 test "a reader can be spared the empty reports, and the next one still gets them all" {
   with_four_reports(() => {
-    page = ask("collect 0 nonempty\n")
+    page = ask(:readers, "collect 0 nonempty")
     expect page == line_of(2) + line_of(3) + "end 4\n"
-    expect ask("collect 0\n") == [1, 2, 3, 4].map(line_of).join("") + "end 4\n"
+    expect ask(:readers, "collect 0") == [1, 2, 3, 4].map(line_of).join("") + "end 4\n"
     expect collect_all().map(report => report.session.number) == [1, 2, 3, 4]
   })
 }
 
 test "each request on a connection selects for itself, and its end passes what was left out" {
   with_four_reports(() => {
-    connect_to("billing", 9000)
+    connect_to("billing", LinePort.readers.number)
     for (request, expected) in [
       ("collect 5 nonempty", "error no_such_report\n"),
       ("collect 2 nonempty", line_of(3) + "end 4\n"),
@@ -1137,15 +1052,15 @@ test "a revision is left out by its usage, even if it's incomplete or adds nothi
   with_four_reports(() => {
     expect send("a", [used(5, 1, 0, 0, :time_limit)]) == "A"
     wait(3s)
-    expect ask("collect 4 nonempty\n") == "end 5\n"
+    expect ask(:readers, "collect 4 nonempty") == "end 5\n"
 
     expect send("a", [used(5, 2, 7, 0, :released)]) == "A"
     wait(1s)
-    expect ask("collect 4 nonempty\n") == line_of(6) + "end 6\n"
+    expect ask(:readers, "collect 4 nonempty") == line_of(6) + "end 6\n"
 
     expect send("a", [used(2, 1, 11, 110, :released)]) == "O"
     wait(3s)
-    expect ask("collect 6 nonempty\n") == line_of(7) + "end 7\n"
+    expect ask(:readers, "collect 6 nonempty") == line_of(7) + "end 7\n"
     expect json.decode<Report>(line_of(7)).usage.overlaps.size == 1
     expect summaries()[4..]
       == ["revision 1 incomplete 0 +0", "revision 2 complete 7 +7", "revision 2 complete 10 +0"]
@@ -1157,13 +1072,13 @@ test "a report that takes a session's bytes back to 0 isn't left out, but the ne
   with_operators("2s", () => {
     expect send("a", [used(1, 1, up, down, :released), used(1, 1, 0, 0, :released)]) == "AO"
     wait(1s)
-    expect operate("settle 1 1 1 1 2 of 2") == "ok\n"
+    expect ask(:operators, "settle 1 1 1 1 2 of 2") == "ok\n"
     wait(1s)
     expect send("a", [used(1, 1, 9, 9, :released)]) == "O"
     wait(3s)
     expect collect_all().map(it => (it.usage.up, it.usage.down, it.added_up, it.added_down))
       == [(up, down, up, down), (0, 0, -up, -down), (0, 0, 0, 0)]
-    expect ask("collect 0 nonempty\n") == line_of(1) + line_of(2) + "end 3\n"
+    expect ask(:readers, "collect 0 nonempty") == line_of(1) + line_of(2) + "end 3\n"
   })
 }
 
@@ -1171,7 +1086,7 @@ test "a report that takes a session's bytes back to 0 isn't left out, but the ne
 fn follow(reader: Str, suffix: Str, last: Int) -> List<Text> {
   var lines = List<Text>(), after = 0
   while after < last {
-    page = ask("collect {after}{suffix}\n", reader)
+    page = ask(:readers, "collect {after}{suffix}", reader)
     for line in page.lines() {
       if line.strip_prefix("end ") is some(end) {
         after = end.to_int() else panic("M is a number")
