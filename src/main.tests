@@ -6,7 +6,7 @@ import server/scenarios {
   set_disk_fault, start, wait, write_bytes, write_bytes_until,
 }
 import ./record { ByteCount, Part, Position, Reason, Record, SessionId }
-import ./samples { at, part, session, summary }
+import ./samples { at, part, session, session_numbered, summary }
 import ./scenes/helpers {
   ask, collect_all, expect_abandoned, keep_sending, LinePort, lone_record, pause, send, send_bytes,
   sleep_until, summaries, with_operators, with_options, with_server,
@@ -155,7 +155,7 @@ test "a reader gets a whole session, with its gaps and overlaps" {
 
 test "each reader gets every report, a page at a time, and the same ones after a restart" {
   with_server(() => {
-    sessions = List.filled_by(300, i => SessionId { ..session, number: u32(i) })
+    sessions = List.filled_by(300, session_numbered)
     expect send("a", sessions.map(id => at(1, part(1, 5, :released), of: id))) == "A".repeat(300)
     wait(2s)
     expect not ask(:readers, "collect 0").ends_with("end 300\n")
@@ -212,7 +212,7 @@ test "the wait is an hour by default" {
 
 test "with a long wait, no session is abandoned for a minute after a start, but whole ones close" {
   with_options([], () => {
-    whole = SessionId { ..session, number: 8 }
+    whole = session_numbered(8)
     expect send("a", [at(1, part(1, 1, :time_limit))]) == "A"
     kill()
     move_clock(2h)
@@ -234,7 +234,7 @@ test "a silent session is abandoned even if whole ones have kept coming ever sin
     pages = tasks.map_index(4, gateway => {
       _ = tasks.sleep(200ms * gateway)
       for i in 0..12 {
-        id = SessionId { ..session, number: u32(100 * (gateway + 1) + i) }
+        id = session_numbered(100 * (gateway + 1) + i)
         frame = wire.encode(at(1, part(1, 1, :released), of: id))
         expect write_bytes("gateway-{gateway}", frame, 5s).bytes() == "A"
       }
@@ -250,17 +250,17 @@ test "a session that was heard while the clock was a year fast is still abandone
   with_server(() => {
     wait(10s)  // The grace after a start is over.
     move_clock(24h * 365)
-    expect send("a", [at(1, part(1, 5, :time_limit))]) == "A"
+    expect send("a", [lone_record]) == "A"
     move_clock(-24h * 365)
     wait(12s)
-    expect collect_all().map(report => report.added_up) == [5]
+    expect_abandoned(collect_all())
   })
 }
 
 test "a clock that's wrong just after a start, and then put right, cuts no session short" {
   error = each(-24h, 24h)
   with_options([], () => {
-    expect send("a", [at(1, part(1, 5, :time_limit))]) == "A"
+    expect send("a", [lone_record]) == "A"
     kill()
     move_clock(error)
     start([])
@@ -271,7 +271,7 @@ test "a clock that's wrong just after a start, and then put right, cuts no sessi
     wait(56m)
     expect collect_all().is_empty()
     wait(4m)
-    expect collect_all().map(report => report.added_up) == [5]
+    expect_abandoned(collect_all())
   })
 }
 
@@ -281,7 +281,7 @@ test "however the clock is moved, each acknowledged byte is soon reported" {
   is_restarted = each(false, true)
   with_server(() => {
     for i, step in [first, second] {
-      id = SessionId { ..session, number: u32(i) }
+      id = session_numbered(i)
       expect send("a", [at(1, part(1, i + 1, :time_limit), of: id)]) == "A"
       move_clock(step)
     }
@@ -356,7 +356,7 @@ test "pauses that keep recurring don't keep a silent session open" {
 test "after a pause, gateways get as long as it lasted, but at least a minute and at most a wait" {
   (length, time_to_catch_up) = each((1s, 1m), (90s, 90s), (9m, 2m))
   with_options(["--wait", "2m"], () => {
-    whole = SessionId { ..session, number: 8 }
+    whole = session_numbered(8)
     expect send("a", [lone_record]) == "A"
     wait(119500ms)
     pause(length)
@@ -394,8 +394,7 @@ test "after a pause, neither steady traffic nor a slow disk keeps a silent sessi
     pause(5s)
     set_disk_fault(:slow(delay))
     for position in 1..=20 {
-      frame =
-        wire.encode(at(position, part(1, 1, :time_limit), of: SessionId { ..session, number: 8 }))
+      frame = wire.encode(at(position, part(1, 1, :time_limit), of: session_numbered(8)))
       expect write_bytes("b", frame, 1m).bytes() == "A"
     }
 
@@ -599,7 +598,7 @@ test "whatever has upset the collector's time, a later session's wait is exact, 
 
 test "after an outage, gateways have time to finish their sessions before any is abandoned" {
   with_server(() => {
-    unlucky = SessionId { ..session, number: 8 }
+    unlucky = session_numbered(8)
     beginning = part(1, 1, :time_limit)
     expect send("a", [at(1, beginning), at(1, beginning, of: unlucky)]) == "AA"
     kill()
@@ -615,13 +614,13 @@ test "after an outage, gateways have time to finish their sessions before any is
 
 test "a session that falls due while the disk is full is reported once there's room" {
   with_server(() => {
-    expect send("a", [at(1, part(1, 5, :time_limit))]) == "A"
+    expect send("a", [lone_record]) == "A"
     set_disk_fault(:full)
     wait(15s)
     expect collect_all().is_empty()
     set_disk_fault(:ok)
     wait(5s)
-    expect collect_all().map(report => report.added_up) == [5]
+    expect_abandoned(collect_all())
   })
 }
 
@@ -645,7 +644,7 @@ type Outage = crash | power_cut | full_disk | failing_disk
 test "after any outage, a gateway that kept trying finishes its session, and a silent one doesn't" {
   (outage, tries) = (each(Outage.all), each(1, 2, 5))
   with_server(() => {
-    silent = SessionId { ..session, number: 8 }
+    silent = session_numbered(8)
     (beginning, last) = (part(1, 1, :time_limit), at(2, part(1, 2, :released)))
     wait(10s)  // The grace after a start is over.
     expect send("a", [at(1, beginning), at(1, beginning, of: silent)]) == "AA"
@@ -698,7 +697,7 @@ test "whatever fails, an acknowledged record is kept, and every byte is reported
 test "whatever fails, a report that a reader has seen keeps its number and its words" {
   with_server(() => {
     whole = part(1, 5, :released)
-    (first, second) = (at(1, whole), at(1, whole, of: SessionId { ..session, number: 6 }))
+    (first, second) = (at(1, whole), at(1, whole, of: session_numbered(6)))
     expect send("a", [first]) == "A"
 
     // A reader keeps asking while the first session is closed and the second arrives.
@@ -791,7 +790,7 @@ test "a settlement puts a session right, and a new rival calls for another" {
 
 test "a session whose end is settled away is open until it has another" {
   with_operators("1h", () => {
-    id = SessionId { ..session, number: 8 }
+    id = session_numbered(8)
     records = [
       at(2, part(1, 0, :dropped), of: id),
       at(2, part(1, 7, :time_limit), of: id),
@@ -822,7 +821,7 @@ test "a session whose end is settled away is open until it has another" {
 
 test "confirming an abandoned session's claim brings a report, with no second wait" {
   with_operators("1h", () => {
-    id = SessionId { ..session, number: 9 }
+    id = session_numbered(9)
     expect send("a", [5, 6].map(up => at(1, part(1, up, :time_limit), of: id))) == "AO"
     wait(58m)  // So long a wait moves the time in jumps, which the collector takes for pauses.
     wait(2m + 1s)
@@ -836,7 +835,7 @@ test "confirming an abandoned session's claim brings a report, with no second wa
 
 test "disputes come a hundred at a time" {
   with_operators("1h", () => {
-    id = SessionId { ..session, number: 10 }
+    id = session_numbered(10)
     records = List.filled_by(500, i => at(2 + i / 2, part(1, i, :time_limit), of: id))
     expect send("a", records) == "AO".repeat(250)
     for (request, first, count) in [
@@ -999,8 +998,8 @@ test "when two operators and a new rival race, the claim that counts is one that
 // ## Skipping empty reports
 
 // A record that gateway 1 made for its session with this number.
-fn used(number: u32, position: Position, up: ByteCount, down: ByteCount, reason: Reason) -> Record {
-  at(position, Part { ..part(1, 0, reason), up, down }, of: SessionId { ..session, number })
+fn used(number: Int, position: Position, up: ByteCount, down: ByteCount, reason: Reason) -> Record {
+  at(position, Part { ..part(1, 0, reason), up, down }, of: session_numbered(number))
 }
 
 // The line that plain `collect` gives for a report.
@@ -1104,7 +1103,7 @@ test "readers of both kinds get just their own reports, once each, while more ar
     // These lie on each side of a page's end, and then after a whole page of empty reports.
     with_bytes = [250, 251, 800]
     records = List.filled_by(900, i => {
-      used(u32(i + 1), 1, if with_bytes.has(i + 1) { 1 } else { 0 }, 0, :released)
+      used(i + 1, 1, if with_bytes.has(i + 1) { 1 } else { 0 }, 0, :released)
     })
 
     expect send("a", records[..600]) == "A".repeat(600)

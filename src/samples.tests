@@ -4,6 +4,9 @@ import ./state { Report }
 
 pub const session = SessionId { gateway: 1, boot: 1, number: 7 }
 
+// Another session that the same run of the same gateway opened.
+pub fn session_numbered(number: Int) -> SessionId { SessionId { ..session, number: u32(number) } }
+
 // A part has ten times as many bytes down as up, so that a test notices if they're swapped.
 pub fn part(gateway: u32, up: ByteCount, reason: Reason, boot: u32 = 1) -> Part {
   Part { from: Node { gateway, boot }, up, down: 10 * up, reason }

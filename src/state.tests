@@ -1,4 +1,4 @@
-import ./samples { at, part, session, summary }
+import ./samples { at, part, session, session_numbered, summary }
 
 const wait = 100s
 
@@ -56,7 +56,7 @@ test "no session is abandoned by a clock that's set back, or if the wait is endl
 test "a session that was heard in the future gets the whole wait again, and no other does" {
   var state = State {}
   for time in [10, 50, 9_000] {
-    id = SessionId { ..session, number: u32(time) }
+    id = session_numbered(time)
     _ = state.receive_all([at(1, part(1, 1, :time_limit), of: id)], time)
   }
 
@@ -97,7 +97,7 @@ test "a number that's reused after a restart is another session, at every gatewa
 test "a sweep does a limited amount of work, and later ones do the rest" {
   var state = State {}
   for number in 0..sessions_per_sweep + 1 {
-    record = at(1, part(1, 1, :released), of: SessionId { ..session, number: u32(number) })
+    record = at(1, part(1, 1, :released), of: session_numbered(number))
     _ = state.receive(record, second(0))
   }
 
@@ -110,7 +110,7 @@ test "a sweep stops after a large session, and the next one goes on" {
     List.filled_by(records_per_sweep, i => at(i + 1, part(1, 1, :time_limit))),
     0,
   )
-  _ = state.receive_all([at(1, part(1, 1, :time_limit), of: SessionId { ..session, number: 8 })], 1)
+  _ = state.receive_all([at(1, part(1, 1, :time_limit), of: session_numbered(8))], 1)
   expect [0, 1, 2].map(_ => state.close_due(second(101), wait, date)) == [1, 1, 0]
 }
 
