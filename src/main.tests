@@ -2,200 +2,19 @@
 import json
 import tasks
 import server/scenarios {
-  checkpoint, close, connect_to, kill, main_host, move_clock, power_loss, send_sigterm,
-  set_disk_fault, start, wait, write_bytes, write_bytes_until,
+  checkpoint, connect_to, kill, move_clock, power_loss, set_disk_fault, start, wait, write_bytes,
 }
-import ./record { ByteCount, Part, Position, Reason, Record, SessionId }
+import ./record { Position, Record, SessionId }
 import ./samples { at, part, session, session_numbered, summary }
+import ./state { Dispute, Preview }
+import ./stitch { Piece }
+import ./wire
 import ./scenes/helpers {
   ask, collect_all, expect_abandoned, keep_sending, LinePort, lone_record, pause, send, send_bytes,
   sleep_until, summaries, with_operators, with_options, with_server,
 }
-import ./state { Dispute, Preview, Report }
-import ./stitch { Gap, Piece }
-import ./wire
 
 with scenarios
-
-// ## Gateways
-
-test "a record is accepted once, and a different one for its position is an overlap" {
-  with_server(() => {
-    (first, rival) = (at(2, part(1, 5, :time_limit)), at(2, part(2, 5, :time_limit)))
-    expect send("a", [first, first, rival, rival]) == "ADOO"
-
-    power_loss()
-    start([])
-    expect send("b", [rival, first]) == "OD"
-  })
-}
-
-test "a record may arrive in pieces, and doesn't hold up the reply to the one before it" {
-  with_server(() => {
-    (first, second) = (at(1, part(1, 5, :time_limit)), at(2, part(1, 5, :released)))
-    stream = wire.encode(first) + wire.encode(second)
-    expect send_bytes("a", stream[..1]) == ""
-    expect send_bytes("a", stream[1..60]) == "A"
-    expect send_bytes("a", stream[60..]) == "A"
-  })
-}
-
-test "an invalid record is skipped, but a frame without the marker ends the connection" {
-  with_server(() => {
-    (first, second) = (at(1, part(1, 5, :time_limit)), at(2, part(1, 5, :released)))
-    var invalid = wire.encode(first)
-    invalid[42] = 0
-    stream = concat([invalid, wire.encode(first), "x".repeat(47), wire.encode(second)])
-    reply = write_bytes("a", stream, 1s)
-    expect reply.bytes() == "IA?"
-    expect reply.is_closed()
-    expect send("b", [first, second]) == "DA"
-  })
-}
-
-test "a gateway is answered even if its numbers spell STUN's magic cookie" {
-  with_server(() => {
-    id = SessionId { gateway: 0x2112, boot: 0xa442_0000, number: 1 }
-    expect send("a", [at(1, part(id.gateway, 5, :released, id.boot), of: id)]) == "A"
-  })
-}
-
-// How HTTP, HTTP/2, TLS and STUN begin. A web page can make a browser send these to any port.
-const other_protocols: List<List<u8>> = [
-  concat(["GET / HTTP/1.1\r\n"]),
-  concat(["PRI * HTTP/2.0\r\n"]),
-  [0x16, 0x03, 0x01, 0x02, 0x00, 0x01],
-  [0x00, 0x01, 0x00, 0x00, 0x21, 0x12, 0xa4, 0x42],
-]
-
-test "only the marker decides whether a connection's first frame is taken for a record" {
-  opening = each(other_protocols)
-  with_server(() => {
-    sample = wire.encode(at(2, part(1, 5, :time_limit)))
-    for start_at in 0..=sample.size - opening.size {
-      overlaid = concat([sample[..start_at], opening, sample[start_at + opening.size..]])
-      frame = concat([wire.marker, overlaid[wire.marker.size..]])
-      reply = send_bytes("gateway-{start_at}", frame)
-      expect if wire.decode(frame) is none { reply == "I" } else { reply is "A" | "O" }
-    }
-
-    // A record that's carried inside another protocol is never saved.
-    carried = wire.encode(at(3, part(1, 5, :time_limit)))
-    expect write_bytes("browser", opening + carried, 1s).is_closed()
-    expect send_bytes("a", carried) == "A"
-  })
-}
-
-test "a position keeps a hundred rivals" {
-  with_server(() => {
-    claims = List.filled_by(102, bytes => at(1, part(1, bytes, :time_limit)))
-    expect send("a", claims) == "A" + "O".repeat(100) + "Q"
-    expect send("a", [claims[0], claims[100], claims[101]]) == "DOQ"
-  })
-}
-
-test "a record that can't be saved isn't acknowledged" {
-  with_server(() => {
-    record = at(1, part(1, 5, :released))
-    set_disk_fault(:full)
-    expect send("a", [record]) == "T"
-    set_disk_fault(:ok)
-    expect send("b", [record]) == "A"
-  })
-}
-
-test "when gateways claim a position at once, just one is accepted" {
-  with_server(() => {
-    replies = simulate(only: [], () => {
-      tasks.map_index(3, i => send("gateway-{i}", [at(2, part(u32(i), 5, :time_limit))]))
-    })
-
-    expect replies.sorted() == ["A", "O", "O"]
-  })
-}
-
-test "a shutdown doesn't wait for an idle gateway" {
-  with_server(() => {
-    expect send("a", [at(1, part(1, 5, :released))]) == "A"
-    since = checkpoint()
-    send_sigterm()
-    expect since.exit_codes() == [0]
-    expect checkpoint().at - since.at < 1000
-  })
-}
-
-// ## Readers
-
-test "a reader gets a whole session, with its gaps and overlaps" {
-  with_server(() => {
-    expect send("a", [at(1, part(1, 5, :handover(2))), at(3, part(1, 9, :time_limit))]) == "AA"
-    expect send("b", [at(3, part(2, 7, :released))]) == "O"
-    wait(8s)
-    expect ask(:readers, "collect 0") == "end 0\n"
-
-    wait(3s)
-    reply = ask(:readers, "collect 0")
-    closed_at = json.decode<Report>(reply.cut('\n').0).closed_at
-    expect reply
-      == [
-        `{"report":1,"session":{"gateway":1,"boot":1,"number":7},"revision":1,`,
-        "\"closed_at\":\"{closed_at}\",",
-        `"added_up":14,"added_down":140,"usage":{"is_complete":false,"up":14,"down":140,"portions":[`,
-        `{"from":{"gateway":1,"boot":1},"first":1,"last":1,"up":5,"down":50,"reason":{"handover":2}},`,
-        `{"from":{"gateway":1,"boot":1},"first":3,"last":3,"up":9,"down":90,"reason":"time_limit"}],`,
-        `"gaps":[{"kind":"records","after":1,"before":3},{"kind":"end","after":3,"before":null}],`,
-        `"overlaps":[{"position":3,`,
-        `"accepted":{"from":{"gateway":1,"boot":1},"up":9,"down":90,"reason":"time_limit"},`,
-        `"rivals":[{"from":{"gateway":2,"boot":1},"up":7,"down":70,"reason":"released"}]}]}}`,
-        "\nend 1\n",
-      ].join("")
-    expect ask(:readers, "collect 1") == "end 1\n"
-  })
-}
-
-test "each reader gets every report, a page at a time, and the same ones after a restart" {
-  with_server(() => {
-    sessions = List.filled_by(300, session_numbered)
-    expect send("a", sessions.map(id => at(1, part(1, 5, :released), of: id))) == "A".repeat(300)
-    wait(2s)
-    expect not ask(:readers, "collect 0").ends_with("end 300\n")
-    (first, second) = tasks.all(() => collect_all("billing"), () => collect_all("audit"))
-    expect first == second and first.map(report => report.session).sorted() == sessions
-
-    power_loss()
-    start([])
-    expect collect_all() == first
-  })
-}
-
-test "a bad request is refused" {
-  with_server(() => {
-    expect ask(:readers, "collect 1\ncollect 0") == "error no_such_report\nend 0\n"
-    for line in [
-      "",
-      "collect",
-      "collect -1",
-      "collect 0 0",
-      "collect 0 ",
-      "collect nonempty",
-      "collect  nonempty",
-      "collect -1 nonempty",
-      "collect 0nonempty",
-      "collect 0  nonempty",
-      "collect 0\tnonempty",
-      "collect 0 empty",
-      "collect 1 empty",
-      "collect 0 NONEMPTY",
-      "collect 0 nonempty ",
-      "collect 0 nonempty 1",
-      "collect 0 nonempty nonempty",
-      "collect " + "9".repeat(30),
-      "x".repeat(99),
-    ] {
-      expect ask(:readers, "{line}\ncollect 0") == "error bad_request\n"
-    }
-  })
-}
 
 // ## Waiting
 
@@ -992,130 +811,5 @@ test "when two operators and a new rival race, the claim that counts is one that
     latest = reports[reports.size - 1].usage
     expect latest.up == up and reports.sum(report => report.added_up) == up
     expect latest.overlaps[0].is_settled == (third == "ok\n")
-  })
-}
-
-// ## Skipping empty reports
-
-// A record that gateway 1 made for its session with this number.
-fn used(number: Int, position: Position, up: ByteCount, down: ByteCount, reason: Reason) -> Record {
-  at(position, Part { ..part(1, 0, reason), up, down }, of: session_numbered(number))
-}
-
-// The line that plain `collect` gives for a report.
-fn line_of(number: Int) -> Text { ask(:readers, "collect {number - 1}").cut('\n').0 + "\n" }
-
-// Reports 1 and 4 are empty, and 2 and 3 aren't.
-fn with_four_reports(scenario: fn()) {
-  with_operators("2s", () => {
-    sessions: [[Record]] = [
-      [used(1, 1, 0, 0, :released)],
-      [used(2, 1, 10, 100, :released)],
-      [used(3, 1, 0, 5, :released)],
-      [used(4, 1, 0, 0, :time_limit), used(4, 2, 0, 0, :dropped)],
-    ]
-    for records in sessions {
-      expect send("a", records) == "A".repeat(records.size)
-      wait(2s)
-    }
-
-    scenario()
-  })
-}
-
-test "a reader can be spared the empty reports, and the next one still gets them all" {
-  with_four_reports(() => {
-    page = ask(:readers, "collect 0 nonempty")
-    expect page == line_of(2) + line_of(3) + "end 4\n"
-    expect ask(:readers, "collect 0") == [1, 2, 3, 4].map(line_of).join("") + "end 4\n"
-    expect collect_all().map(report => report.session.number) == [1, 2, 3, 4]
-  })
-}
-
-test "each request on a connection selects for itself, and its end passes what was left out" {
-  with_four_reports(() => {
-    connect_to("billing", LinePort.readers.number)
-    for (request, expected) in [
-      ("collect 5 nonempty", "error no_such_report\n"),
-      ("collect 2 nonempty", line_of(3) + "end 4\n"),
-      ("collect 3 nonempty", "end 4\n"),
-      ("collect 4 nonempty", "end 4\n"),
-      ("collect 3", line_of(4) + "end 4\n"),
-    ] {
-      expect send_bytes("billing", "{request}\n") == expected
-    }
-  })
-}
-
-test "a revision is left out by its usage, even if it's incomplete or adds nothing" {
-  with_four_reports(() => {
-    expect send("a", [used(5, 1, 0, 0, :time_limit)]) == "A"
-    wait(3s)
-    expect ask(:readers, "collect 4 nonempty") == "end 5\n"
-
-    expect send("a", [used(5, 2, 7, 0, :released)]) == "A"
-    wait(1s)
-    expect ask(:readers, "collect 4 nonempty") == line_of(6) + "end 6\n"
-
-    expect send("a", [used(2, 1, 11, 110, :released)]) == "O"
-    wait(3s)
-    expect ask(:readers, "collect 6 nonempty") == line_of(7) + "end 7\n"
-    expect json.decode<Report>(line_of(7)).usage.overlaps.size == 1
-    expect summaries()[4..]
-      == ["revision 1 incomplete 0 +0", "revision 2 complete 7 +7", "revision 2 complete 10 +0"]
-  })
-}
-
-test "a report that takes a session's bytes back to 0 isn't left out, but the next empty one is" {
-  (up, down) = each((5000, 0), (0, 5000), (5000, 50_000))
-  with_operators("2s", () => {
-    expect send("a", [used(1, 1, up, down, :released), used(1, 1, 0, 0, :released)]) == "AO"
-    wait(1s)
-    expect ask(:operators, "settle 1 1 1 1 2 of 2") == "ok\n"
-    wait(1s)
-    expect send("a", [used(1, 1, 9, 9, :released)]) == "O"
-    wait(3s)
-    expect collect_all().map(it => (it.usage.up, it.usage.down, it.added_up, it.added_down))
-      == [(up, down, up, down), (0, 0, -up, -down), (0, 0, 0, 0)]
-    expect ask(:readers, "collect 0 nonempty") == line_of(1) + line_of(2) + "end 3\n"
-  })
-}
-
-// Goes on from each M until it has passed report `last`, and returns the reports' lines.
-fn follow(reader: Str, suffix: Str, last: Int) -> List<Text> {
-  var lines = List<Text>(), after = 0
-  while after < last {
-    page = ask(:readers, "collect {after}{suffix}", reader)
-    for line in page.lines() {
-      if line.strip_prefix("end ") is some(end) {
-        after = end.to_int() else panic("M is a number")
-      } else {
-        lines.push(line)
-      }
-    }
-  }
-
-  lines
-}
-
-test "readers of both kinds get just their own reports, once each, while more are published" {
-  with_server(() => {
-    // These lie on each side of a page's end, and then after a whole page of empty reports.
-    with_bytes = [250, 251, 800]
-    records = List.filled_by(900, i => {
-      used(i + 1, 1, if with_bytes.has(i + 1) { 1 } else { 0 }, 0, :released)
-    })
-
-    expect send("a", records[..600]) == "A".repeat(600)
-    wait(2s)
-    (replies, billed, audited) = tasks.all(
-      () => send("a", records[600..]),
-      () => follow("billing", " nonempty", 900),
-      () => follow("audit", "", 900),
-    )
-
-    expect replies == "A".repeat(300) and audited.size == 900
-    expect billed == with_bytes.map(number => audited[number - 1])
-    expect billed.all(line => json.decode<Report>(line).usage.up == 1)
   })
 }

@@ -2,7 +2,7 @@
 """Skips the empty reports among those that were published before a reader could ask for that.
 
 The archive has the data that commit c5354df saved for the sessions of `with_four_reports` in
-src/main.tests, and its reply to `collect 0`.
+src/scenes/nonempty.tests, and its reply to `collect 0`.
 """
 import zipfile
 from pathlib import Path
