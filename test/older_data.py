@@ -1,8 +1,8 @@
 #!/usr/bin/env python3
 """Settles an overlap that was saved before there were settlements, and kills the collector at once.
 
-The archive has the data that commit 61db8fc saved for the records `underbilled` of src/main.tests,
-and the line that it sent a reader for their report.
+The archive has the data that commit 61db8fc saved for the records `underbilled` of
+src/scenes/operators.tests, and the line that it sent a reader for their report.
 """
 import json
 import zipfile
