@@ -161,13 +161,13 @@ A session is closed only if it's ready, or has had nothing new for the whole wai
 
 ## What's only tested
 - That a session does get closed once it's due, each gap's kind, where portions are divided and what each one says, and that a report's lists are in order and have no repeats. Every reply and report, and its time, is compared with a plain model's in src/model.tests.
-- That `disputes` lists just the positions in dispute, in order and a hundred at a time (src/model.tests and src/main.tests).
-- That a reader of `nonempty` gets each report with bytes once from page to page, whatever other readers ask (src/main.tests), and that its latest report of a session has the latest totals (src/model.tests). Each page comes promptly through 200,000 empty reports (test/many_empty.py).
-- That closing uses the right time and `--wait`, that gateways get up to a minute to reconnect after a start or a failed save, and that neither steady traffic nor a slow disk keeps a silent session open (src/main.tests).
-- That no pause or clock step cuts short a session whose gateway kept sending, and that recurring ones don't keep a silent one open (src/main.tests). Steps are only simulated, and test/paused.py pauses the built program.
+- That `disputes` lists just the positions in dispute, in order and a hundred at a time (src/model.tests and src/scenes/).
+- That a reader of `nonempty` gets each report with bytes once from page to page, whatever other readers ask (src/scenes/), and that its latest report of a session has the latest totals (src/model.tests). Each page comes promptly through 200,000 empty reports (test/many_empty.py).
+- That closing uses the right time and `--wait`, that gateways get up to a minute to reconnect after a start or a failed save, and that neither steady traffic nor a slow disk keeps a silent session open (src/scenes/).
+- That no pause or clock step cuts short a session whose gateway kept sending, and that recurring ones don't keep a silent one open (src/scenes/). Steps are only simulated, and test/paused.py pauses the built program.
 - That settling away false ends takes about as long as settling other claims (test/false_ends.py).
 - Cutting a stream into frames, refusing invalid ones, passing the rest to the store, and the letter for each reply. So are reading a request, passing it to the proved code, writing the reply's words, JSON and `end` line, and the simulator.
-- That acknowledged records and settlements, and published reports, survive crashes, power failures and a full disk, and that gateways, readers and operators can act at the same time (src/main.tests).
+- That acknowledged records and settlements, and published reports, survive crashes, power failures and a full disk, and that gateways, readers and operators can act at the same time (src/scenes/).
 - That older data opens with its overlaps in dispute, and its reports unchanged (test/older_data.py), and that its empty ones can be skipped (test/older_reports.py).
 - That a reader who starts again after a restore gets just the restored data's reports, and the new ones (test/restored.py).
 - The limit of 85 connections, what a client over it sees, and 100 gateways in 160 MB (test/many_gateways.py).
