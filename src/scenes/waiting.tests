@@ -3,7 +3,7 @@ import tasks
 import server/scenarios { kill, move_clock, set_disk_fault, start, wait, write_bytes }
 import ../samples { at, part, session, session_numbered }
 import ../wire
-import ./helpers { ask, collect_all, send, with_options }
+import ./helpers { ask, collect_all, send, summaries, with_operators, with_options }
 
 with scenarios
 
@@ -30,6 +30,21 @@ test "with a long wait, no session is abandoned for a minute after a start, but 
     expect collect_all().map(report => report.session) == [whole]
     wait(3s)
     expect collect_all().map(report => report.session) == [whole, session]
+  })
+}
+
+test "an unfinished session that's settled just after a start waits for gateways to reconnect" {
+  with_operators("5s", () => {
+    id = session_numbered(1)
+    expect send("a", [5, 6].map(up => at(1, part(1, up, :time_limit), of: id))) == "AO"
+    wait(8s)
+    kill()
+    start([])
+    expect ask(:operators, "settle 1 1 1 1 2 of 2") == "ok\n"
+    wait(3s)
+    expect ask(:readers, "collect 1") == "end 1\n"
+    wait(5s)
+    expect summaries() == ["revision 1 incomplete 5 +5", "revision 2 incomplete 6 +1"]
   })
 }
 
