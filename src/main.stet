@@ -10,6 +10,7 @@ import server/saved_state
 import server/saved_state_disk
 import ./closer { LatestOutage, Outages }
 import ./gateways
+import ./line_port
 import ./operators
 import ./readers
 import ./simulator
@@ -40,42 +41,45 @@ data Simulate {
   seed: u64 = 1,                       // the same seed sends the same records
 }
 
-fn serve_gateways(address: net.Address, wait: Duration) {
-  clock = SteadyClock.start(database.state().clock_lead)
+// Serves one port until the collector stops. If it can't listen there, the whole program ends.
+fn listen(
+  clients: Str,
+  address: net.Address,
+  options: listener.Options,
+  handle: concurrent fn(edit listener.Connection) fails listener.EndReason,
+  send_goodbye: concurrent fn(net.Conn, listener.EndReason),
+  background: concurrent fn() = listener.no_background,
+) {
   has_listened = listener.serve(
     address.host,
     address.port,
+    options,
+    port => Console.line("listening for {clients} on {address.line_with_port(port)}"),
+    handle,
+    send_goodbye,
+    background,
+  )
+  if not has_listened { tasks.quit(1) }
+}
+
+fn serve_gateways(address: net.Address, wait: Duration) {
+  clock = SteadyClock.start(database.state().clock_lead)
+  listen(
+    "gateways",
+    address,
     gateways.options,
-    port => Console.line("listening for gateways on {address.line_with_port(port)}"),
     connection => gateways.handle_connection(edit connection, clock),
     gateways.send_goodbye,
     background: () => closer.run(wait, clock),
   )
-  if not has_listened { tasks.quit(1) }
 }
 
-fn serve_readers(address: net.Address) {
-  has_listened = listener.serve(
-    address.host,
-    address.port,
-    readers.options,
-    port => Console.line("listening for readers on {address.line_with_port(port)}"),
-    connection => readers.handle_connection(edit connection),
-    readers.send_goodbye,
-  )
-  if not has_listened { tasks.quit(1) }
-}
-
-fn serve_operators(address: net.Address) {
-  has_listened = listener.serve(
-    address.host,
-    address.port,
-    readers.options,
-    port => Console.line("listening for operators on {address.line_with_port(port)}"),
-    connection => operators.handle_connection(edit connection),
-    readers.send_goodbye,
-  )
-  if not has_listened { tasks.quit(1) }
+fn serve_lines(
+  clients: Str,
+  address: net.Address,
+  handle: concurrent fn(edit listener.Connection) fails listener.EndReason,
+) {
+  listen(clients, address, line_port.options, handle, line_port.send_goodbye)
 }
 
 fn serve(options: Serve) {
@@ -86,8 +90,10 @@ fn serve(options: Serve) {
       with Outages = LatestOutage(Clock.monotonic()) {
         _ = tasks.all(
           () => serve_gateways(options.gateways, options.wait),
-          () => serve_readers(options.readers),
-          () => if options.operators is some(address) { serve_operators(address) },
+          () => serve_lines("readers", options.readers, readers.handle_connection),
+          () => if options.operators is some(address) {
+            serve_lines("operators", address, operators.handle_connection)
+          },
         )
       }
     })

@@ -1,9 +1,9 @@
-// Handles an operator's connection, which has the same options and farewells as a reader's.
-import error
+// Handles an operator's connection.
 import server/listener
 import server/rules
 import server/saved_state
 import server/store
+import ./line_port
 import ./page_text
 import ./record { SessionId }
 import ./state { database, Preview, Settlement, State, Verdict }
@@ -20,24 +20,17 @@ const memory_per_record = 360
 type Request = disputes(after: (SessionId, u32)?) | show(SessionId) | settle(Settlement)
 
 pub fn handle_connection(edit connection: listener.Connection) {
-  loop {
-    connection.mark_idle()  // A shutdown doesn't wait for a connection that is between requests.
-
-    // A bad line closes the connection, since the client may be speaking some other protocol.
-    request = parse_request(connection.read_line(max_line_size))
-      else return connection.send("error bad_request\n")
-
-    answer(edit connection, request) catch error.Error(e) {
-      Log.line("can't answer an operator: {e}")
-      return connection.send("error try_later\n")
-    }
-
-    connection.flush()  // The next request may wait for the disk.
-  }
+  line_port.answer_requests(
+    edit connection,
+    max_line_size,
+    parse_request,
+    answer,
+    trouble: "can't answer an operator",
+  )
 }
 
-fn parse_request(line: [u8]) -> Request? {
-  match (try line.utf8()).split(' ').list() {
+fn parse_request(words: [Str]) -> Request? {
+  match words {
     ["disputes"] => :disputes(none)
     ["disputes", gateway, boot, number, position] =>
       :disputes((try parse_session(gateway, boot, number), try parse_number(position)))
@@ -68,6 +61,8 @@ fn answer(edit connection: listener.Connection, request: Request) {
     :show(id) => send_preview(edit connection, id)
     :settle(settlement) => settle(edit connection, settlement)
   }
+
+  connection.flush()  // The next request may wait for the disk.
 }
 
 fn send_disputes(edit connection: listener.Connection, after: (SessionId, u32)?) {

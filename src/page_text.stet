@@ -7,7 +7,7 @@ import ./stitch { Usage }
 const chunk_size = 64 << 10
 
 // Each report is a line, with its number first. The line after them names `last`.
-pub fn write<E>(reports: [(Int, Report)], last: Int, send: fn(Str) fails E) {
+pub fn write_reports<E>(reports: [(Int, Report)], last: Int, send: fn(Str) fails E) {
   var unsent = ""
   for (number, report) in reports {
     write_report(number, report, text => add_to_chunk(edit unsent, text, send))

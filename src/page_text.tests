@@ -15,7 +15,7 @@ fn plain_text(reports: [(Int, Report)], last: Int) -> Text {
 
 fn chunks_of(reports: [(Int, Report)], last: Int) -> List<Text> {
   var chunks = List<Text>()
-  write(reports, last, chunk => chunks.push(chunk))
+  write_reports(reports, last, chunk => chunks.push(chunk))
   chunks
 }
 

@@ -1,9 +1,8 @@
 // Handles a reader's connection. The collector keeps nothing about a reader, which says in each
 // request how far it has got.
-import error
-import net
 import server/listener
 import server/store
+import ./line_port
 import ./page_text
 import ./record { SessionId }
 import ./state { database, Report, State }
@@ -17,35 +16,23 @@ const items_per_page = 250
 // Allowing much more would keep a reader waiting for memory that a small collector never has.
 const memory_per_item = 180
 
-pub const options: listener.Options = listener.Options {
-  idle_timeout: 5m,
-  request_read_timeout: 30s,
-  shutdown_timeout: 4s,
-  memory_per_connection: 256 << 10,
-}
-
 // Which reports a reader asks for.
 type Selection = all | nonempty
 
 data Request { after: Int, selection: Selection }
 
 pub fn handle_connection(edit connection: listener.Connection) {
-  loop {
-    connection.mark_idle()  // A shutdown doesn't wait for a connection that is between requests.
-
-    // A bad line closes the connection, since the client may be speaking some other protocol.
-    request = parse_request(connection.read_line(max_line_size))
-      else return connection.send("error bad_request\n")
-
-    send_page(edit connection, request) catch error.Error(e) {
-      Log.line("can't read reports: {e}")
-      return connection.send("error try_later\n")
-    }
-  }
+  line_port.answer_requests(
+    edit connection,
+    max_line_size,
+    parse_request,
+    send_page,
+    trouble: "can't read reports",
+  )
 }
 
-fn parse_request(line: [u8]) -> Request? {
-  match (try line.utf8()).split(' ').list() {
+fn parse_request(words: [Str]) -> Request? {
+  match words {
     ["collect", after] => Request { after: try after.parse_digits(10), selection: :all }
     ["collect", after, "nonempty"] => Request {
       after: try after.parse_digits(10),
@@ -67,7 +54,7 @@ fn send_page(edit connection: listener.Connection, request: Request) {
   page = store.read_state(database.state(), state => plan_page(state, after))
   connection.reserve_memory(page.items * memory_per_item)
   reports = store.read_state(database.state(), state => select(reports_on(state, page), selection))
-  page_text.write(reports, page.last, text => connection.send(text))
+  page_text.write_reports(reports, page.last, text => connection.send(text))
 }
 
 data Page { after: Int, last: Int, items: Int }
@@ -140,12 +127,4 @@ fn select(take reports: List<(Int, Report)>, selection: Selection) -> List<(Int,
 
   reports.retain(((_, report)) => selection is :all or not report.is_empty())
   reports
-}
-
-pub fn send_goodbye(socket: net.Conn, reason: listener.EndReason) {
-  match reason {
-    :full => _ = Net.write(socket, "error try_later\n")
-    :too_long => _ = Net.write(socket, "error bad_request\n")
-    :draining | :idle | :stopped(_) | :closed | :aborted => {}
-  }
 }
