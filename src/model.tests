@@ -2,7 +2,8 @@
 // none of its logic.
 import ./record { ByteCount, Node, Part, Position, Reason, Record, SessionId }
 import ./samples
-import ./state { Dispute, Report, Settlement, State, Verdict }
+import ./report { Report }
+import ./state { Dispute, Settlement, State, Verdict }
 import ./stitch { Gap, GapKind, Piece, Portion, Usage }
 import ./traffic { Network, Percent }
 import ./wire { Reply }

@@ -1,7 +1,8 @@
 // Writes the JSON that readers and operators are sent. One session's usage can be 22 MB of it, so
 // the text is handed on a chunk at a time, and is never held whole.
 import json { Encoder, Json }
-import ./state { Dispute, Preview, Report }
+import ./report { Report }
+import ./state { Dispute, Preview }
 import ./stitch { Usage }
 
 const chunk_size = 64 << 10

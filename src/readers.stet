@@ -5,7 +5,8 @@ import server/store
 import ./line_port
 import ./page_text
 import ./record { SessionId }
-import ./state { database, Report, State }
+import ./report { Report }
+import ./state { database, State }
 
 const max_line_size = 64
 

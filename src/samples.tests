@@ -1,6 +1,6 @@
 // Records for the tests to send. Each gateway is on its first boot, unless a test says otherwise.
 import ./record { ByteCount, Node, Part, Position, Reason, Record, SessionId }
-import ./state { Report }
+import ./report { Report }
 
 pub const session = SessionId { gateway: 1, boot: 1, number: 7 }
 

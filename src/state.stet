@@ -6,6 +6,7 @@ import server/saved_state
 import server/store
 import ./progress { Progress, Reported }
 import ./record { Part, Position, Record, SessionId }
+import ./report { Report }
 import ./slot { Slot }
 import ./stitch { Piece, Usage }
 import ./wire { Reply }
@@ -13,25 +14,6 @@ import ./wire { Reply }
 // A change holds up every gateway, so it stops closing sessions once it has read this many records.
 const records_per_sweep = 10_000
 const sessions_per_sweep = 2_000
-
-// A closed session. It replaces the session's earlier revisions, and `added_up` and `added_down`
-// are the bytes that those didn't have.
-pub data Report {
-  session: SessionId,
-  revision: Int,
-  closed_at: Moment,
-  added_up: Int,
-  added_down: Int,
-  usage: Usage,
-}
-
-pub Report is Json
-
-// Whether there's nothing to bill. A settlement can bring a session's usage back to 0, and that
-// report isn't empty, since it takes back what the earlier ones billed.
-pub fn Report.is_empty(self) -> Bool {
-  @usage.up == 0 and @usage.down == 0 and @added_up == 0 and @added_down == 0
-}
 
 // The open sessions, by when they were last heard from.
 data OpenSessions { ready: store.Index<Moment>, waiting: store.Index<Moment> }

@@ -1,4 +1,5 @@
-import ./state { Report, State }
+import ./report { Report }
+import ./state { State }
 import ./wire { Reply }
 
 fn collect(records: [Record]) -> (List<Reply>, List<Report>) {

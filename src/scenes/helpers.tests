@@ -7,7 +7,7 @@ import server/scenarios { close, connect_to, main_host, wait, write_bytes, write
 import ../main
 import ../record { Record, SessionId }
 import ../samples { at, part, summary }
-import ../state { Report }
+import ../report { Report }
 import ../stitch { Gap }
 import ../wire
 

@@ -4,7 +4,7 @@ import tasks
 import server/scenarios { connect_to, wait }
 import ../record { ByteCount, Part, Position, Reason, Record }
 import ../samples { at, part, session_numbered }
-import ../state { Report }
+import ../report { Report }
 import ./helpers {
   ask, collect_all, LinePort, send, send_bytes, summaries, with_operators, with_server,
 }

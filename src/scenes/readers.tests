@@ -3,7 +3,7 @@ import json
 import tasks
 import server/scenarios { power_loss, start, wait }
 import ../samples { at, part, session_numbered }
-import ../state { Report }
+import ../report { Report }
 import ./helpers { ask, collect_all, send, with_server }
 
 with scenarios
