@@ -5,15 +5,6 @@ part of state
 const records_per_sweep = 10_000
 const sessions_per_sweep = 2_000
 
-// Whether the session has a part for every position up to one that ends it, and none after that.
-spec fn has_all_records(id: SessionId, slots: Slots) -> Bool {
-  opaque
-  any end: Position {
-    ends_at(slots, id, end)
-      and every position: Position { (slots.row((id, position)) is not none) == (position <= end) }
-  }
-}
-
 spec fn State.has_waited(self, id: SessionId, now: Moment, wait: Duration?) -> Bool {
   @sessions.row(id) is some(progress)
     and wait is some(silence)
@@ -51,7 +42,7 @@ pub fn State.close_due(edit self, now: Moment, wait: Duration?, closed_at: Momen
   claim if (old self).is_valid() {
     every number: Int {
       if number > old @report_count and @reports.row(number) is some(report) {
-        has_all_records(report.session, @slots) or (old self).has_waited(report.session, now, wait)
+        runs_to_its_end(@slots, report.session) or (old self).has_waited(report.session, now, wait)
       }
     }
   }

@@ -114,7 +114,7 @@ pub fn State.settle(edit self, settlement: Settlement) -> Verdict {
   // and none is missing.
   claim if (old self).is_valid() and result is :ok and not (old self).is_in_force(settlement) {
     (@sessions.row(settlement.session)?.status == :ready)
-      == any end: Position { runs_to(@slots, settlement.session, end) }
+      == runs_to_its_end(@slots, settlement.session)
   }
 
   claim if (old self).is_valid() { @is_valid() }

@@ -134,6 +134,16 @@ spec fn is_first_end(slots: Slots, id: SessionId, first: Position?) -> Bool {
   }
 }
 
+// Whether the session needn't wait, because it has every position up to its first end and none
+// after.
+spec fn runs_to_its_end(slots: Slots, id: SessionId) -> Bool {
+  opaque
+  any end: Position {
+    is_first_end(slots, id, end)
+      and every position: Position { (slots.row((id, position)) is not none) == (position <= end) }
+  }
+}
+
 // Whether a session's progress is true to its saved parts.
 spec fn describes(progress: Progress, id: SessionId, slots: Slots) -> Bool {
   opaque
@@ -187,10 +197,10 @@ proof fn full_count_has_no_hole(slots: Slots, id: SessionId, last: Int) {
   if last > 0 { full_count_has_no_hole(slots, id, last - 1) }
 }
 
-proof fn ready_session_has_all(progress: Progress, id: SessionId, slots: Slots) {
-  about describes(progress, id, slots), has_all_records(id, slots)
+proof fn ready_session_runs_to_its_end(progress: Progress, id: SessionId, slots: Slots) {
+  about describes(progress, id, slots), runs_to_its_end(slots, id)
   claim if describes(progress, id, slots) and progress.status is :ready {
-    has_all_records(id, slots)
+    runs_to_its_end(slots, id)
   }
 
   if describes(progress, id, slots)
@@ -198,13 +208,6 @@ proof fn ready_session_has_all(progress: Progress, id: SessionId, slots: Slots) 
       and progress.first_end is some(end) {
     full_count_has_no_hole(slots, id, end)
   }
-}
-
-// Whether this is the session's first end, and it has every position up to that and none after.
-spec fn runs_to(slots: Slots, id: SessionId, end: Position) -> Bool {
-  opaque
-  is_first_end(slots, id, end)
-    and every position: Position { (slots.row((id, position)) is not none) == (position <= end) }
 }
 
 proof fn no_hole_makes_full_count(slots: Slots, id: SessionId, last: Int) {
@@ -220,7 +223,7 @@ proof fn whole_session_has_full_count(progress: Progress, id: SessionId, slots: 
   spec last = progress.highest_position()
   claim if describes(progress, id, slots) {
     (progress.part_count == last and progress.first_end is some(first) and first == last)
-      == any end: Position { runs_to(slots, id, end) }
+      == runs_to_its_end(slots, id)
   }
 
   // A session with no hole has a full count, and one with a full count has no hole.
