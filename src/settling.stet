@@ -160,7 +160,7 @@ fn State.next_end(self, id: SessionId, after: Position) -> Position? {
     }
   }
 
-  later = @slots.all().under(id).after(key_of(id, after))
+  later = @slots.all().under(id).after((id, after))
 
   // The walk has this session's later slots, and no others.
   prove every key: (SessionId, Position) {
@@ -182,11 +182,14 @@ fn State.next_end(self, id: SessionId, after: Position) -> Position? {
   none
 }
 
-fn key_of(id: SessionId, position: Position) -> store.Prefix<(SessionId, Position)> {
-  (id, position)
+// A walk starts after a `Prefix`, which the store compares with its keys. Within a session, that
+// comes to comparing positions.
+proof fn keys_are_in_position_order(id: SessionId, position: Position, other: Position) {
+  claim prefix_of(id, position).follows((id, other)) == (other < position)
+  claim prefix_of(id, position).covers((id, other)) == (other == position)
 }
 
-proof fn keys_are_in_position_order(id: SessionId, position: Position, other: Position) {
-  claim key_of(id, position).follows((id, other)) == (other < position)
-  claim key_of(id, position).covers((id, other)) == (other == position)
+// A tuple only becomes a `Prefix` where one is expected, so the claims above need this to make one.
+spec fn prefix_of(id: SessionId, position: Position) -> store.Prefix<(SessionId, Position)> {
+  (id, position)
 }
