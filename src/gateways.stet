@@ -3,7 +3,7 @@ import net
 import server/listener
 import server/rules
 import server/saved_state
-import ./closer { Outages }
+import ./catch_up { CatchUp }
 import ./record { Record }
 import ./state { database, State }
 import ./steady_clock { SteadyClock }
@@ -41,7 +41,7 @@ pub fn handle_connection(edit connection: listener.Connection, clock: SteadyCloc
 
     replies = save(records, clock) catch e {
       Log.line("can't save records: {e}")
-      Outages.note(Clock.monotonic())
+      CatchUp.note_outage(Clock.monotonic())
       return connection.send([Reply.try_later.code])
     }
 

@@ -8,7 +8,8 @@ import tasks
 import server/listener
 import server/saved_state
 import server/saved_state_disk
-import ./closer { LatestOutage, Outages }
+import ./catch_up { CatchUp, Interruptions }
+import ./closer
 import ./gateways
 import ./line_port
 import ./operators
@@ -64,14 +65,16 @@ fn listen(
 
 fn serve_gateways(address: net.Address, wait: Duration) {
   clock = SteadyClock.start(database.state().clock_lead)
-  listen(
-    "gateways",
-    address,
-    gateways.options,
-    connection => gateways.handle_connection(edit connection, clock),
-    gateways.send_goodbye,
-    background: () => closer.run(wait, clock),
-  )
+  with CatchUp = Interruptions(wait, Clock.monotonic(), Clock.now()) {
+    listen(
+      "gateways",
+      address,
+      gateways.options,
+      connection => gateways.handle_connection(edit connection, clock),
+      gateways.send_goodbye,
+      background: () => closer.run(wait, clock),
+    )
+  }
 }
 
 fn serve_lines(
@@ -87,15 +90,13 @@ fn serve(options: Serve) {
   folder: Path = options.data?.path() else "data"
   with saved_state.Store = saved_state_disk.open_in(database, folder) {
     database.upkeep().run(() => {
-      with Outages = LatestOutage(Clock.monotonic()) {
-        _ = tasks.all(
-          () => serve_gateways(options.gateways, options.wait),
-          () => serve_lines("readers", options.readers, readers.handle_connection),
-          () => if options.operators is some(address) {
-            serve_lines("operators", address, operators.handle_connection)
-          },
-        )
-      }
+      _ = tasks.all(
+        () => serve_gateways(options.gateways, options.wait),
+        () => serve_lines("readers", options.readers, readers.handle_connection),
+        () => if options.operators is some(address) {
+          serve_lines("operators", address, operators.handle_connection)
+        },
+      )
     })
   }
 }
