@@ -1,4 +1,19 @@
-// The background work that closes sessions.
+// The background work that closes sessions, and the one place that decides when they may be.
+//
+// A session that has all of its records is ready, and the next sweep closes it. Any other is
+// *abandoned* once its gateways have been silent for the wait. A session can seem silent when it
+// isn't, so a sweep takes these steps:
+//
+// 1. It times silence by the steady clock (steady_clock.stet), so that a step of the machine's
+//    clock adds none.
+// 2. It only counts silence up to `as_of`, the time that gateways have caught up to. After a pause,
+//    that stays at the pause's beginning for a while (catch_up.stet).
+// 3. It abandons nothing while gateways are reconnecting after an outage (catch_up.stet).
+// 4. It allows for the machine's clock having been wrong at the start, when the steady clock was
+//    set by it. If it may have been fast, `silence_to_abandon` asks for more silence than the wait.
+//    If it was slow, `State.restart_future_waits` keeps sessions from waiting until it catches up.
+//
+// `State.close_due` (closing.stet) then closes what's due by those times.
 import tasks
 import server/rules
 import ./catch_up { CatchUp }
@@ -23,9 +38,10 @@ fn keep_sweeping(wait: Duration, clock: SteadyClock) {
 // While whole sessions keep coming, a sweep may never end. So it reads the clock for each change.
 fn sweep(wait: Duration, clock: SteadyClock) {
   loop {
-    // A session is only abandoned if it was due by this time. It can't be the change's own, since
-    // the collector may be paused while the change waits for its turn.
     catch_up.check_for_pause()
+
+    // This can't be read inside the change, since the collector may be paused while that waits for
+    // its turn. So a slow disk may put off abandoning a session by one more save.
     as_of = CatchUp.caught_up_to()
     silence = silence_to_abandon(wait, clock, as_of)
     changed = database.change(rules.no_caller(), (state, tx) => {

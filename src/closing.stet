@@ -5,21 +5,21 @@ part of state
 const records_per_sweep = 10_000
 const sessions_per_sweep = 2_000
 
-spec fn State.has_waited(self, id: SessionId, now: Moment, wait: Duration?) -> Bool {
+spec fn State.has_waited(self, id: SessionId, as_of: Moment, silence: Duration?) -> Bool {
   @sessions.row(id) is some(progress)
-    and wait is some(silence)
-    and now - progress.heard_at >= silence
+    and silence is some(enough)
+    and as_of - progress.heard_at >= enough
 }
 
-spec fn State.may_close(self, id: SessionId, now: Moment, wait: Duration?) -> Bool {
+spec fn State.may_close(self, id: SessionId, as_of: Moment, silence: Duration?) -> Bool {
   progress = @sessions.row(id) else return false
-  progress.status is :ready or (progress.status is :waiting and @has_waited(id, now, wait))
+  progress.status is :ready or (progress.status is :waiting and @has_waited(id, as_of, silence))
 }
 
-// Closes some of the sessions that are ready, or that have been silent for `wait` if there is one.
-// Returns how many it closed, which is 0 only if none were due. `now` is by the steady clock, and
-// `closed_at` by the machine's.
-pub fn State.close_due(edit self, now: Moment, wait: Duration?, closed_at: Moment) -> Int {
+// Closes some of the sessions that are ready, or that had been silent for `silence` by `as_of`.
+// With no `silence`, none is abandoned. Returns how many it closed, which is 0 only if none were
+// due. `as_of` is by the steady clock and may be a while ago, and `closed_at` is by the machine's.
+pub fn State.close_due(edit self, as_of: Moment, silence: Duration?, closed_at: Moment) -> Int {
   // **Reports.** Each one is made of all that's saved for its session, and nothing else.
   claim @report_count == old @report_count + result and identical(@slots, old @slots)
   claim result >= 0 and @reports.sum_change(old @reports, _ => 1) == result
@@ -31,10 +31,10 @@ pub fn State.close_due(edit self, now: Moment, wait: Duration?, closed_at: Momen
     }
   }
 
-  // **Waiting.** A session is only reported if it's ready, or has been silent for the whole wait.
+  // **Waiting.** A session is only reported if it's ready, or has been silent for long enough.
   claim every number: Int {
     if old @report_count < number <= @report_count {
-      @reports.row(number) is some(report) and (old self).may_close(report.session, now, wait)
+      @reports.row(number) is some(report) and (old self).may_close(report.session, as_of, silence)
     }
   }
 
@@ -42,28 +42,29 @@ pub fn State.close_due(edit self, now: Moment, wait: Duration?, closed_at: Momen
   claim if (old self).is_valid() {
     every number: Int {
       if number > old @report_count and @reports.row(number) is some(report) {
-        runs_to_its_end(@slots, report.session) or (old self).has_waited(report.session, now, wait)
+        runs_to_its_end(@slots, report.session)
+          or (old self).has_waited(report.session, as_of, silence)
       }
     }
   }
 
   claim every id: SessionId {
     @sessions.row(id) == (old @sessions).row(id)
-      or ((old self).may_close(id, now, wait) and @sessions.row(id)?.status == :closed)
+      or ((old self).may_close(id, as_of, silence) and @sessions.row(id)?.status == :closed)
   }
 
   claim if (old self).is_valid() { @is_valid() }
 
   var due = @sessions.all_by(it => it.ready).limit(sessions_per_sweep).keys()
-  if wait is some(silence) {
-    abandoned = @sessions.all_by(it => it.waiting).through(now - silence)
+  if silence is some(enough) {
+    abandoned = @sessions.all_by(it => it.waiting).through(as_of - enough)
     due = abandoned.limit(sessions_per_sweep).keys() + due
   }
 
   var records_read = 0
   for done, id in due {
     if records_read >= records_per_sweep { return done }
-    records_read += @close(id, now, wait, closed_at)
+    records_read += @close(id, as_of, silence, closed_at)
   }
 
   due.size
@@ -94,19 +95,25 @@ pub fn State.restart_future_waits(edit self, now: Moment) -> Int {
 }
 
 // Publishes a report of a session, and returns its number of records.
-fn State.close(edit self, id: SessionId, now: Moment, wait: Duration?, closed_at: Moment) -> Int {
+fn State.close(
+  edit self,
+  id: SessionId,
+  as_of: Moment,
+  silence: Duration?,
+  closed_at: Moment,
+) -> Int {
   claim @report_count == old @report_count + 1 and identical(@slots, old @slots)
   claim @reports.differs_only_at(old @reports, @report_count)
   claim @reports.row(@report_count) is some(report)
     and report.session == id
     and is_usage_of(report.usage, id, @slots)
-  claim (old self).may_close(id, now, wait)
+  claim (old self).may_close(id, as_of, silence)
   claim @sessions.differs_only_at(old @sessions, id) and @sessions.row(id)?.status == :closed
   claim if (old self).is_valid() { @is_valid() }
 
   // A proof doesn't know which rows an index on disk has, so that's checked here.
   var progress = @sessions.get(id) else panic("the index has only sessions that exist")
-  if not progress.is_due(now, wait) { panic("the index gives only sessions that are due") }
+  if not progress.is_due(as_of, silence) { panic("the index gives only sessions that are due") }
 
   usage = @usage_of(id)
   earlier = progress.latest_report

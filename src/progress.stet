@@ -32,10 +32,10 @@ pub fn Progress.record_count(self) -> Int { @part_count + @rival_count }
 
 pub fn Progress.is_full(self) -> Bool { @record_count() >= max_records_per_session }
 
-// Whether it's time to close the session. With no `wait`, none is abandoned.
-pub fn Progress.is_due(self, now: Moment, wait: Duration?) -> Bool {
+// Whether it's time to close the session. With no `silence`, none is abandoned.
+pub fn Progress.is_due(self, as_of: Moment, silence: Duration?) -> Bool {
   match @status {
-    :waiting => wait is some(silence) and now - @heard_at >= silence
+    :waiting => silence is some(enough) and as_of - @heard_at >= enough
     :ready => true
     :closed => false
   }
