@@ -1,27 +1,25 @@
 # Partial Session Record Stitcher
-A collector that joins partial usage records from several mobile gateways into whole data sessions. Gateways stream binary records to one TCP port. Readers collect the closed sessions from another, as JSON, with their missing portions and overlapping claims named. Operators can settle those claims on a third.
+This is a collector that joins the usage records of several mobile gateways into whole data sessions, so that each byte can be billed once.
 
-## Running it
+A data *session* can last for days and pass through several gateways. Each gateway sends a *record* for every stretch that it carried, which gives the session, the stretch's position in it, its bytes up and down, and why it ended. The collector closes a session once it has all of its records, or once the session has been silent for a set *wait*. It then publishes a *report*, with the session's bytes, any records that are missing, and any positions that different records claim.
+
+Gateways stream their records to one TCP port. *Readers*, such as a billing system, collect the reports from another, as JSON. *Operators* can use a third to choose between records that claim the same position.
+
+## Trying it
+Build the collector in the project's folder, and start it with a short wait:
+
     stet build
     tmp/main serve --gateways 127.0.0.1:7000 --readers 127.0.0.1:7001 --wait 5s
 
-In a second terminal, play four gateways that hand over, restart, and lose and repeat records. Then collect the sessions, with bash:
+In a second terminal, in the same folder, play four gateways that hand over, restart, and lose and repeat records. Then collect the reports, with bash:
 
     tmp/main simulate --to 127.0.0.1:7000 --sessions 20
     sleep 7
     exec 3<>/dev/tcp/127.0.0.1/7001; echo 'collect 0' >&3; sed '/^end/q' <&3
 
-`--operators ADDRESS` opens the port for operators. `--wait` is how long an unfinished session may be silent before it's closed, and is an hour by default. Everything is saved in the folder `data`, or the one that `--data` names, and nothing is ever removed. There's no sign-in, so listen only where gateways, readers and operators are trusted.
+The simulator prints how many records and bytes were accepted. The last command prints a line of JSON for each report, and then `end` with the last report's number. The reports' `added_up` and `added_down` add up to the accepted bytes. Stop the collector with Ctrl-C. What it saved is in the folder `data`.
 
-While the collector runs, neither a pause nor a step of the machine's clock shortens a wait. Either may put off abandoning a silent session by up to one more wait, so that gateways can catch up, and whole sessions still close at once. **Across a restart there's only the machine's clock to go by.** If it moves forward while the collector is stopped, that counts as silence, and may cut open sessions short, so set it right before a start. A report's `closed_at` is always by the machine's clock.
-
-Allow the collector at least 128 MB of memory. It starts with less, but a reader may then be told to try later whenever it comes to a very large report. Even with 128, a connection may be reset if one of the largest reports is published while many others are being read. It's then enough to ask again.
-
-**Memory also limits the connections.** In 128 MB, each port takes 85 at once, or 128 if there's no port for operators. A gateway over the limit is closed with no reply, and a reader or an operator gets `error try_later` first. For more, allow 1.5 MB for each connection to the busiest port, and a few to spare: 160 MB for 100 gateways, or 256 MB for up to 170. The collector goes by `STET_MEMORY`, as in `STET_MEMORY=160M`, or else by its container's or machine's memory. It takes fewer connections if it's short of file descriptors, or if most come from one public address, and it logs when a port is full.
-
-**After you restore the folder from a backup, every reader must start again from `collect 0`, replacing what it had.** Whatever was saved since the backup is gone, including acknowledged records, settlements and reports, and those reports' numbers are used again for others. The collector can't tell that it was restored, so a reader that goes on from its last number may miss reports with no warning.
-
-Data from before there were settlements opens with its overlaps in dispute. The first start reads all of its records to find them, and the earlier program may refuse the data afterward. A version that timed waits by the machine's clock may also refuse it, once that clock has stepped.
+The next three sections give the protocols. Before you run it for real, read [Running the collector](#running-the-collector).
 
 ## For gateways
 A session is identified by the gateway that opened it, that gateway's *boot number* at the time, and the number that it gave the session. A gateway takes a new boot number whenever it starts, so it can reuse session numbers. At a handover, it passes the session's identity and next position to the new gateway.
@@ -42,6 +40,8 @@ A record is 47 bytes, and its numbers are unsigned and big-endian.
 | 42 | 1 | The reason for closing: 1 `time_limit`, 2 `volume_limit`, 3 `handover`, 4 `released`, 5 `dropped`. The last two end the session |
 | 43 | 4 | The next gateway for a handover, and otherwise 0 |
 
+**A record has no checksum,** so one that's cut short in mid-stream may be accepted with wrong values, taken from the bytes that follow it.
+
 Records may be sent in any order, without waiting. Each gets one byte in reply, in order, once it's on disk. Keep reading the replies, and send again any record that got none, which is always safe. A connection that's idle for an hour is closed.
 
 | Reply | Meaning |
@@ -54,8 +54,10 @@ Records may be sent in any order, without waiting. Each gets one byte in reply, 
 | `T` | It may not have been saved. The connection closes, so send it again later |
 | `?` | The marker is missing. The connection closes |
 
+Accepted records and rivals share a session's limit, even if that leaves its later records refused and uncounted.
+
 ## For readers
-A session is closed within about a second of getting the last record that it lacked up to its end, or else of its wait running out. It takes longer if tens of thousands fall due together or the disk is slow, and a pause or a clock step may lengthen a wait. Closing it publishes a *report*. Reports are numbered from 1, and never change, unless a backup is restored (see above).
+A session is closed within about a second of getting the last record that it lacked up to its end, or else of its wait running out. It takes longer if tens of thousands fall due together or the disk is slow, and a pause or a clock step may lengthen a wait. Closing it publishes a *report*. Reports are numbered from 1, and never change, unless [a backup is restored](#data).
 
 Send the line `collect N`, where N is the last report that you have, or 0. The reply is a page of later reports, one on each line, and then `end M`, where M is the N to send next. If M is N, there's nothing new yet. The other replies are `error no_such_report`, and `error bad_request` and `error try_later`, which close the connection. So do five idle minutes.
 
@@ -118,6 +120,53 @@ A refused settlement changes nothing, and gets the first of these that applies:
 
 Those leave the connection open. As for readers, `error bad_request`, `error try_later` and five idle minutes close it. A settlement that got `try_later`, or no reply, may still have been saved.
 
+## Running the collector
+`tmp/main serve` takes these options, and runs until it gets SIGTERM or SIGINT.
+
+| Option | Meaning |
+|-|-|
+| `--gateways HOST:PORT` | Where gateways send records. It's required |
+| `--readers HOST:PORT` | Where readers collect reports. It's required |
+| `--operators HOST:PORT` | Where operators settle claims. Without it, there's no such port |
+| `--wait TIME` | How long an unfinished session may be silent before it's closed. It has to be more than `0s`, and is an hour by default |
+| `--data PATH` | The folder where everything is saved. By default it's `data`, in the current folder |
+
+**There's no sign-in.** Anyone who can reach a port may use it, including the operators' port, so listen only where gateways, readers and operators are trusted.
+
+### Data
+Nothing is ever removed from the data folder, and only one collector can use it at a time.
+
+**Started in the wrong folder, the collector begins with no data, and would bill records again.** So after its first start, set `DATA_THERE=1` in its environment. It then refuses to start unless it finds its data.
+
+**After you restore the folder from a backup, every reader must start again from `collect 0`, replacing what it had.** Whatever was saved since the backup is gone, including acknowledged records, settlements and reports, and those reports' numbers are used again for others. The collector can't tell that it was restored, so a reader that goes on from its last number may miss reports with no warning.
+
+Data from before there were settlements opens with its overlaps in dispute. The first start reads all of its records to find them, and the earlier program may refuse the data afterward. A version that timed waits by the machine's clock may also refuse it, once that clock has stepped.
+
+### Waits and clocks
+Each new record, whether it's accepted or a rival, starts its session's wait afresh. A repeated or refused record doesn't, and nor does a settlement. Time spent waiting for a slow save counts toward a session's wait, if its gateway sends nothing until it's answered, so choose a wait that's much longer than your slowest saves.
+
+While the collector runs, neither a pause nor a step of the machine's clock shortens a wait. Either may put off abandoning a silent session by up to one more wait, so that gateways can catch up, and whole sessions still close at once. **Across a restart there's only the machine's clock to go by.** If it moves forward while the collector is stopped, that counts as silence, and may cut open sessions short, so set it right before a start. A report's `closed_at` is always by the machine's clock.
+
+### Memory and connections
+Allow the collector at least 128 MB of memory. It starts with less, but a reader may then be told to try later whenever it comes to a very large report. Even with 128, a connection may be reset if one of the largest reports is published while many others are being read. It's then enough to ask again.
+
+**Memory also limits the connections.** In 128 MB, each port takes 85 at once, or 128 if there's no port for operators. A gateway over the limit is closed with no reply, and a reader or an operator gets `error try_later` first. For more, allow 1.5 MB for each connection to the busiest port, and a few to spare: 160 MB for 100 gateways, or 256 MB for up to 170. The collector goes by `STET_MEMORY`, as in `STET_MEMORY=160M`, or else by its container's or machine's memory. It takes fewer connections if it's short of file descriptors, or if most come from one public address, and it logs when a port is full.
+
+### Exit codes
+| Code | Meaning |
+|-|-|
+| 0 | It stopped cleanly |
+| 1 | It couldn't listen on one of its ports, or failed for a reason that isn't listed here. `simulate` also exits with 1 if it can't connect or a record is refused |
+| 2 | An option or a setting is invalid, `DATA_THERE=1` is set and there's no data, or this version can't use the data |
+| 3 | Another collector is using the data |
+| 4 | The data is damaged |
+| 101 | It met a bug outside any request |
+| 102 | It ran out of memory |
+| 143 | Stopping it interrupted a write |
+
+### Speed
+On four cores and in 128 MB, the collector took 2 million records from eight simulated gateways in 55 seconds, using 60 MB of memory and 165 MB of disk. Among those records, the slowest page of `disputes` took 12 ms. Skipping 200,000 empty reports took 0.2 seconds, in 800 requests.
+
 ## What's proved
 When a record arrives (src/state.stet, src/gateways.stet and src/wire.stet):
 - A valid record is accepted exactly when its position is empty and its session isn't full. A repeat of an accepted record is a duplicate, and no record displaces one. Only a new record gets `Q`, and only at the limits above. Counting a session's rivals toward its limit is only tested.
@@ -172,5 +221,3 @@ A session is closed only if it's ready, or has had nothing new for the whole wai
 - That a reader who starts again after a restore gets just the restored data's reports, and the new ones (test/restored.py).
 - The limit of 85 connections, what a client over it sees, and 100 gateways in 160 MB (test/many_gateways.py).
 - The largest sessions, through the built program (test/largest.py). Their reports are up to 22 MB, and twenty readers collect them at once in 128 MB of memory. Operators list, show and settle them in as much (test/largest_disputes.py).
-
-On four cores, the collector took 2 million records from eight simulated gateways in 54 seconds, using 110 MB of memory and 250 MB of disk. That was before it kept an index of disputes, which costs up to a tenth more time. Among as many records, building that index took a second, and a page of `disputes` took at most 3 ms. Skipping 200,000 empty reports took 0.2 seconds, in 800 requests.
