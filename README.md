@@ -168,22 +168,24 @@ Allow the collector at least 128 MB of memory. It starts with less, but a reader
 On four cores and in 128 MB, the collector took 2 million records from eight simulated gateways in 55 seconds, using 60 MB of memory and 165 MB of disk. Among those records, the slowest page of `disputes` took 12 ms. Skipping 200,000 empty reports took 0.2 seconds, in 800 requests.
 
 ## What's proved
-When a record arrives (src/state.stet, src/gateways.stet and src/wire.stet):
-- A valid record is accepted exactly when its position is empty and its session isn't full. A repeat of an accepted record is a duplicate, and no record displaces one. Only a new record gets `Q`, and only at the limits above. Counting a session's rivals toward its limit is only tested.
+`stet prove` shows that these hold for every input. They assume that Stet's store works as documented, both in its tables and in saving a change before it says so.
+
+When a record arrives (src/receiving.stet, src/gateways.stet and src/wire.stet):
+- A valid record is accepted exactly when its position is empty and its session isn't full. A repeat of an accepted record is a duplicate, and no record displaces one. Only a new record gets `Q`, and only if its position has 100 rivals or the collector's count of its session's records has reached 100,000.
 - A record that's answered `A`, `D` or `O` is saved, and one that's answered `I` or `Q` isn't. One that got `T`, or no reply, may have been.
 - No reply but `T` or `?` is sent until the save has succeeded.
 - A new part or rival leaves its session open and starts its wait afresh, and a repeated or refused record changes nothing.
 - A record changes no session with another opening gateway, boot or number, so a reused number can't touch the older session, as long as the gateway took a new boot number.
-- A record that this program encodes is decoded unchanged. That its bytes are laid out as in the table above is only tested.
+- A record that this program encodes is decoded unchanged.
 
-A report is made of all the records that are saved for its session when it's closed, and no other's (src/state.stet and src/stitch.stet):
+A report is made of all the records that are saved for its session when it's closed, and no other's (src/closing.stet, src/usage.stet and src/stitch.stet):
 - Its bytes are the sum of the accepted parts, and its portions add up to the same.
 - It's called complete exactly when it has a beginning, an end and no gaps, including at handovers. So it isn't complete if a gateway restarted between two of its own records in a row.
 - Each place where something is missing is listed as a gap, and no other place is. The overlaps are just the positions that have rivals, with all of those.
 
 When an operator settles (src/settling.stet, src/slot.stet and src/operators.stet):
 - The reply is the first refusal above that applies, or else `ok`, which isn't sent until the save has succeeded.
-- The chosen claim then counts. No claim is lost, altered, renumbered or invented, and no other position or session changes. That `disputes` shows each claim under its right number is only tested.
+- The chosen claim then counts. No claim is lost, altered, renumbered or invented, and no other position or session changes.
 - A refused or repeated settlement changes nothing. Any other leaves its session open for a report, without restarting its wait or using its room.
 
 What's proved of a report's `usage` is also proved of the one that `show` gives.
@@ -192,7 +194,7 @@ When a reader collects a page (src/readers.stet):
 - Of the reports that the page covers, `nonempty` leaves out exactly those whose usage and added bytes are all 0, and plain `collect` leaves out none. The rest are unchanged and in order.
 - What's left out makes no difference to the sum of any session's `added_up` or `added_down`.
 
-Every change to the saved data keeps these rules, and so must any that a later version adds (`State.rules`). They're also checked as the collector runs, and a change that broke one wouldn't be saved:
+Every change to the saved data keeps these rules, and so must any that a later version adds (`State.rules` in src/state.stet). They're also checked as the collector runs, and a change that broke one wouldn't be saved:
 - No claim or published report is changed, renumbered or removed.
 - Which claim counts can change only as its position is settled, and only to a claim that it already had.
 - Report numbers never skip or go back.
@@ -203,21 +205,50 @@ These are proved of data that this version saved from the start (src/validity.st
 - A session is marked *ready*, to be closed without waiting, only if it has every position up to its first end, and none after. A new settlement always marks such a session.
 - Reports are numbered from 1, with none missing. A page covers the next ones after N, each once and in order, and covers none only if none follows N (src/readers.stet).
 
-These proofs assume that the store works as documented, both in its tables and in saving a change before it says so.
-
 ## What's checked as it runs
-A session is closed only if it's ready, or has had nothing new for the whole wait, by the times that the closer is given. Finding such sessions isn't proved, so each one is checked as it's closed. It's proved that no report is published for one that fails the check. That those times allow for pauses and clock steps is only tested.
+A session is closed only if it's ready, or has had nothing new for the whole wait, by the times that src/closer.stet chooses. Finding such sessions isn't proved, so each one is checked as it's closed. It's proved that no report is published for one that fails the check.
 
 ## What's only tested
-- That a session does get closed once it's due, each gap's kind, where portions are divided and what each one says, and that a report's lists are in order and have no repeats. Every reply and report, and its time, is compared with a plain model's in src/model.tests.
-- That `disputes` lists just the positions in dispute, in order and a hundred at a time (src/model.tests and src/scenes/).
-- That a reader of `nonempty` gets each report with bytes once from page to page, whatever other readers ask (src/scenes/), and that its latest report of a session has the latest totals (src/model.tests). Each page comes promptly through 200,000 empty reports (test/many_empty.py).
-- That closing uses the right time and `--wait`, that gateways get up to a minute to reconnect after a start or a failed save, and that neither steady traffic nor a slow disk keeps a silent session open (src/scenes/).
-- That no pause or clock step cuts short a session whose gateway kept sending, and that recurring ones don't keep a silent one open (src/scenes/). Steps are only simulated, and test/paused.py pauses the built program.
-- That settling away false ends takes about as long as settling other claims (test/false_ends.py).
-- Cutting a stream into frames, refusing invalid ones, passing the rest to the store, and the letter for each reply. So are reading a request, passing it to the proved code, writing the reply's words, JSON and `end` line, and the simulator.
-- That acknowledged records and settlements, and published reports, survive crashes, power failures and a full disk, and that gateways, readers and operators can act at the same time (src/scenes/).
-- That older data opens with its overlaps in dispute, and its reports unchanged (test/older_data.py), and that its empty ones can be skipped (test/older_reports.py).
-- That a reader who starts again after a restore gets just the restored data's reports, and the new ones (test/restored.py).
-- The limit of 85 connections, what a client over it sees, and 100 gateways in 160 MB (test/many_gateways.py).
-- The largest sessions, through the built program (test/largest.py). Their reports are up to 22 MB, and twenty readers collect them at once in 128 MB of memory. Operators list, show and settle them in as much (test/largest_disputes.py).
+`stet test --scripts` runs the tests. Those in src/scenes/ run the whole collector on a simulated network, disk and clock, and the scripts in test/ run the built program.
+
+These are tested of records and reports:
+- A record's bytes are laid out as in the table above, and invalid records are refused (src/wire.tests). A stream is cut into records, which are passed to the store, and each reply has the right letter (src/scenes/gateways.tests).
+- A session's rivals count toward its limit of records (test/largest.py).
+- Each gap has the right kind, portions are divided in the right places and say the right things, and a report's lists are in order and have no repeats. Every reply and report, and its time, is compared with a plain model's (src/model.tests).
+- The simulator's sessions are complete unless it's asked for trouble, and their bytes are reported once (src/traffic.tests and test/simulated_network.py).
+
+These are tested of closing:
+- A session does get closed once it's due (src/model.tests), and closing uses the right time and `--wait`. Neither steady traffic nor a slow disk keeps a silent session open (src/scenes/waiting.tests).
+- Gateways get up to a minute to reconnect after a start or a failed save (src/scenes/waiting.tests and failures.tests).
+- No pause or clock step cuts short a session whose gateway kept sending, and recurring ones don't keep a silent one open (src/scenes/pauses.tests, clock_steps.tests and upsets.tests). Steps are only simulated, and test/paused.py pauses the built program.
+
+These are tested of readers and operators:
+- Each request is read and passed to the proved code, and its reply has the right words, JSON and `end` line (src/scenes/readers.tests and operators.tests, and src/page_text.tests). Long lines are refused, and idle connections are closed after five minutes (src/scenes/connections.tests).
+- A reader of `nonempty` gets each report with bytes once from page to page, whatever other readers ask (src/scenes/nonempty.tests), and its latest report of a session has the latest totals (src/model.tests). Each page comes promptly through 200,000 empty reports (test/many_empty.py).
+- `disputes` lists just the positions in dispute, in order and a hundred at a time, and shows each claim under its right number (src/model.tests and src/scenes/operators.tests).
+- Settling away false ends takes about as long as settling other claims (test/false_ends.py).
+
+These are tested of running the collector:
+- Acknowledged records and settlements, and published reports, survive crashes, power failures and a full disk. Gateways, readers and operators can act at the same time (src/scenes/).
+- Older data opens with its overlaps in dispute and its reports unchanged (test/older_data.py), and its empty reports can be skipped (test/older_reports.py).
+- A reader who starts again after a restore gets just the restored data's reports, and the new ones (test/restored.py).
+- The collector refuses to start, with exit code 1, 2 or 3, if a port is taken, the wait is 0, `DATA_THERE=1` finds no data or the data is in use (test/refused_starts.py).
+- A port takes 85 connections, or 128 gateways if there's no port for operators, and a client over the limit sees what's described above. 100 gateways are served in 160 MB (test/many_gateways.py).
+- The largest sessions make reports of up to 22 MB, and twenty readers collect them at once in 128 MB of memory (test/largest.py). Operators list, show and settle them in as much, even when all of a session has to be searched for its new end (test/largest_disputes.py).
+
+## Where things are
+| Place | What's there |
+|-|-|
+| SPEC.md, NOTES.md | The owner's brief, and the rules that must always hold, with the finer ones that this page leaves out |
+| src/main.stet | The options, and the opening of the data and the ports |
+| src/gateways.stet, wire.stet | The gateways' port, and a record's bytes |
+| src/readers.stet, operators.stet | The other two ports. line_port.stet has what they share, and page_text.stet writes their JSON |
+| src/state.stet | The saved tables and their rules. Its parts receiving.stet, closing.stet and settling.stet change them, usage.stet reads a session from them, and validity.stet says how they agree |
+| src/record.stet, slot.stet, progress.stet, report.stet | A record, the claims for one position, what's kept about a session, and a report |
+| src/stitch.stet | The joining of a session's records into portions, gaps and overlaps |
+| src/closer.stet | When a session may be closed. It explains how catch_up.stet and steady_clock.stet allow for outages, pauses and clock steps |
+| src/simulator.stet, traffic.stet | The simulated gateways, and the records that they make up |
+| src/*.tests | The tests of the module with the same name. model.tests has the plain model, and samples.tests has records for any test |
+| src/scenes/ | The tests of the whole collector, with a file for each subject. helpers.tests has what they share |
+| test/ | The scripts that run the built program. support/ has what they share, and the older data |
+| package.stet, saved/, proofs/ | What the program may reach, the layouts that `stet accept` has recorded, and the proofs that `stet prove` has kept |
